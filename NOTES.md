@@ -1,0 +1,14 @@
+# Notes
+
+## Open questions
+- **May a word be shorter than the overhang?** The spec says that the letters sticking out "become the start of" the next word, but also that you type for "whichever bank is behind". Here a shorter word fits, and its bank plays again: under "notable", "no" leaves "table". Otherwise a dead end could be declared while a second reading still existed.
+- **May a word be used twice?** The spec declares a dead end only when no listed word fits, so yes. A player who finds a loop can therefore make a river of any length.
+
+## Rules that must always hold
+1. Both banks spell the same letters, as far as the shorter one reaches.
+2. The banks share a word break only at the start and at the finish.
+3. A finished river has two different readings.
+4. My word is played, on the bank that's behind, if it's listed and it fits. Any other word changes nothing.
+5. I'm told of a dead end when no listed word fits, and only then.
+6. Taking a word back leaves the river just as it was before that word.
+7. A word that I add counts at once and the next time I play, and adding it loses no other word.
