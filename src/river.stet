@@ -1,0 +1,90 @@
+// One river of letters, and the two banks that divide it into words.
+import ./rules { spelled }
+import ./words { Word, WordList }
+
+pub table Bank | title: Str {
+  north        | "North"
+  south        | "South"
+}
+
+pub fn Bank.opposite(self) -> Bank {
+  if self is :north { :south } else { :north }
+}
+
+pub type River {
+  pub readonly north: List<Word> = [],
+  pub readonly south: List<Word> = [],
+  // The bank that plays next.
+  pub readonly behind: Bank = :north,
+  // The letters by which the other bank sticks out.
+  pub readonly overhang: Text = "",
+}
+  claim rules.spell_alike(@north, @south)
+  claim rules.break_apart(@north, @south)
+  claim rules.read_differently(@north, @south)
+  claim rules.took_turns(@north, @south)
+  claim (@behind is :north) == rules.is_norths_turn(@north, @south)
+  claim match @behind {
+    :north => spelled(@north) + @overhang.bytes == spelled(@south)
+    :south => spelled(@south) + @overhang.bytes == spelled(@north)
+  }
+
+pub type Refusal = finished | other_letters | same_reading | unlisted
+
+pub fn River.new() -> River {
+  claim result.north.is_empty() and result.south.is_empty()
+
+  River {}
+}
+
+pub fn River.is_finished(self) -> Bool {
+  claim result == rules.end_together(@north, @south)
+
+  @overhang.is_empty() and not @north.is_empty()
+}
+
+// Says why a word wouldn't fit, even if it were listed.
+pub fn River.refusal(self, word: Word) -> Refusal? {
+  claim (result is none) == rules.fits(@north, @south, word)
+
+  if @is_finished() { return :finished }
+  if not word.starts_with(@overhang) and not @overhang.starts_with(word) { return :other_letters }
+  if @south.is_empty() and word == @overhang { return :same_reading }
+  none
+}
+
+pub fn River.play(edit self, word: Word, listed: WordList) {
+  claim succeeds == (listed.has(word) and rules.fits(old @north, old @south, word))
+  claim if fails {
+    self == old self
+  } else if rules.is_norths_turn(old @north, old @south) {
+    @north == old @north + [word] and @south == old @south
+  } else {
+    @south == old @south + [word] and @north == old @north
+  }
+
+  if @refusal(word) is some(reason) { fail reason }
+  if not listed.has(word) { fail Refusal.unlisted }
+
+  match @behind {
+    :north => @north.push(word)
+    :south => @south.push(word)
+  }
+
+  if word.size > @overhang.size { @behind = @behind.opposite() }
+  if word.size == @overhang.size { @behind = :north }
+  @overhang = overhang_after(@overhang, word)
+}
+
+// What sticks out once a word that fits has been played against this overhang.
+pub fn overhang_after(overhang: Str, word: Str) -> Str {
+  if word.size > overhang.size { word[overhang.size..] } else { overhang[word.size..] }
+}
+
+pub fn River.is_dead_end(self, listed: WordList) -> Bool {
+  claim result
+    == (not rules.end_together(@north, @south)
+      and every word in listed { not rules.fits(@north, @south, word) })
+
+  not @is_finished() and listed.all(word => @refusal(word) is not none)
+}

@@ -1,0 +1,57 @@
+// The rules of the game, as SPEC.md words them. They're only for claims, and share nothing with the
+// code that they judge.
+import ./words { Word }
+
+// A bank's letters, without its spaces.
+pub spec fn spelled(bank: [Word]) -> [u8] { bank.flat_map(word => word.bytes) }
+
+// Both banks spell the same letters as far as the shorter one reaches.
+pub spec fn spell_alike(north: [Word], south: [Word]) -> Bool {
+  spelled(north).is_prefix_of(spelled(south)) or spelled(south).is_prefix_of(spelled(north))
+}
+
+// If a word of each bank ends at the same place, neither bank goes on from there.
+pub spec fn break_apart(north: [Word], south: [Word]) -> Bool {
+  every i in 1..=north.size {
+    every j in 1..=south.size {
+      if spelled(north[..i]).size == spelled(south[..j]).size {
+        i == north.size and j == south.size
+      }
+    }
+  }
+}
+
+pub spec fn read_differently(north: [Word], south: [Word]) -> Bool {
+  north.size == 0 or north != south
+}
+
+pub spec fn are_lawful(north: [Word], south: [Word]) -> Bool {
+  spell_alike(north, south) and break_apart(north, south) and read_differently(north, south)
+}
+
+// North also plays when the banks are level.
+pub spec fn is_norths_turn(north: [Word], south: [Word]) -> Bool {
+  spelled(north).size <= spelled(south).size
+}
+
+// A word fits if the rules still hold once it's on the bank that's behind.
+pub spec fn fits(north: [Word], south: [Word], word: Word) -> Bool {
+  if is_norths_turn(north, south) {
+    are_lawful(north + [word], south)
+  } else {
+    are_lawful(north, south + [word])
+  }
+}
+
+pub spec fn end_together(north: [Word], south: [Word]) -> Bool {
+  north.size > 0 and spelled(north).size == spelled(south).size
+}
+
+// North opened, and a bank has only added to its words while it was behind.
+pub spec fn took_turns(north: [Word], south: [Word]) -> Bool {
+  (north.size > 0 or south.size == 0) and was_behind(north, south) and was_behind(south, north)
+}
+
+pub spec fn was_behind(bank: [Word], other: [Word]) -> Bool {
+  bank.size <= 1 or spelled(bank[..bank.size - 1]).size < spelled(other).size
+}
