@@ -88,3 +88,39 @@ pub fn River.is_dead_end(self, listed: WordList) -> Bool {
 
   not @is_finished() and listed.all(word => @refusal(word) is not none)
 }
+
+fn letter_count(bank: [Word]) -> Size {
+  claim result == spelled(bank).size
+
+  bank.sum(word => word.size)
+}
+
+// Where a bank's last word begins.
+fn last_break(bank: [Word]) -> Size {
+  require not bank.is_empty()
+
+  letter_count(bank[..bank.size - 1])
+}
+
+// Removes the word that was played last, and returns it.
+pub fn River.take_back(edit self) -> Word? {
+  claim (result is none) == (old @north).is_empty()
+
+  if @north.is_empty() { return none }
+
+  // Each word begins further downstream than the one before it, except for South's first.
+  is_souths = not @south.is_empty() and last_break(@south) >= last_break(@north)
+  word = if is_souths { @south.pop() } else { @north.pop() }
+  @behind = if is_souths { :south } else { :north }
+  @overhang = overhang_after(@north.join(""), @south.join(""))
+  word
+}
+
+// This is only here for its claim, that `take_back` exactly undoes `play`.
+pub fn played_and_taken_back(take river: River, word: Word, listed: WordList) -> (River, Word?) {
+  claim if succeeds { result.0 == old river and result.1 == some(word) }
+
+  river.play(word, listed)
+  taken = river.take_back()
+  (river, taken)
+}

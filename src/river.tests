@@ -47,3 +47,11 @@ test "an opening word that only itself could answer is a dead end" {
 test "the start, the finish and an overhang that only shorter words fit aren't dead ends" {
   expect not after(each("", "no not table able", "notable")).is_dead_end(listed())
 }
+
+test "words are taken back in the opposite order, even after the finish" {
+  var river = after("notable no table")
+  expect river.take_back() == "table" and river == after("notable no")
+  expect river.take_back() == "no" and river == after("notable")
+  expect river.take_back() == "notable" and river == River.new()
+  expect river.take_back() is none and river == River.new()
+}
