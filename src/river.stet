@@ -43,12 +43,17 @@ pub fn River.is_finished(self) -> Bool {
   @overhang.is_empty() and not @north.is_empty()
 }
 
+// Whether these letters and the overhang are the same, as far as the shorter of them reaches.
+pub fn River.agrees_with(self, letters: Str) -> Bool {
+  letters.starts_with(@overhang) or @overhang.starts_with(letters)
+}
+
 // Says why a word wouldn't fit, even if it were listed.
 pub fn River.refusal(self, word: Word) -> Refusal? {
   claim (result is none) == rules.fits(@north, @south, word)
 
   if @is_finished() { return :finished }
-  if not word.starts_with(@overhang) and not @overhang.starts_with(word) { return :other_letters }
+  if not @agrees_with(word) { return :other_letters }
   if @south.is_empty() and word == @overhang { return :same_reading }
   none
 }
@@ -87,6 +92,13 @@ pub fn River.is_dead_end(self, listed: WordList) -> Bool {
       and every word in listed { not rules.fits(@north, @south, word) })
 
   not @is_finished() and listed.all(word => @refusal(word) is not none)
+}
+
+// The number of letters that both banks have reached.
+pub fn River.length(self) -> Size {
+  claim result == min(spelled(@north).size, spelled(@south).size)
+
+  min(letter_count(@north), letter_count(@south))
 }
 
 fn letter_count(bank: [Word]) -> Size {
