@@ -37,6 +37,10 @@ pub fn River.new() -> River {
   River {}
 }
 
+pub fn River.words_on(self, bank: Bank) -> [Word] {
+  if bank is :north { @north } else { @south }
+}
+
 pub fn River.is_finished(self) -> Bool {
   claim result == rules.end_together(@north, @south)
 

@@ -2,7 +2,10 @@
 import extra/term_ui as ui
 import extra/tui { Style }
 import ./app { App }
-import ./river { Refusal }
+import ./picture
+import ./river { Bank, Refusal, River }
+
+const ripple_time = 500ms
 
 const how_to_play = """
   Two countries read the same river of letters, but put the spaces in different places. Type a word for the bank that's behind. Letters that stick out begin the other bank's next word. The river ends as soon as both banks break together, so keep them apart for as long as you can.
@@ -14,14 +17,12 @@ const how_to_play = """
 pub fn show(edit app: App) {
   ui.column(height: :fill, gap: 1, padding: (1, 0), () => {
     heading(app)
-    status_line(app)
+    river_picture(app)
+    ui.column(height: :fixed(2), () => status_line(app))
     if app.river.north.is_empty() {
       ui.column(height: :fill, () => ui.text(how_to_play))
     } else {
-      ui.column(height: :fill, () => {
-        ui.text("North reads {app.river.north.join(" ")}")
-        ui.text("South reads {app.river.south.join(" ")}")
-      })
+      readings(app.river)
     }
 
     ui.key_help()
@@ -53,6 +54,34 @@ fn heading(app: App) {
   ui.row(gap: 1, () => {
     ui.label("THE SPACES HAVE MOVED", style: Style { bold: true }, width: :fill)
     ui.label("{app.river.length().with_noun("letter", "letters")}{best}")
+  })
+}
+
+fn river_picture(app: App) {
+  // The timer's only job is to make the view run again.
+  _ = ui.every("ripples", ripple_time)
+  drift = ui.elapsed().ms() / ripple_time.ms()
+  ui.canvas(height: :fixed(picture.height), (edit frame) => {
+    picture.draw(edit frame, app.river, app.draft, drift)
+  })
+}
+
+// Each bank gets half of the rows that are left, and shows its latest words if that's too few.
+fn readings(river: River) {
+  ui.with_size((columns, rows) => {
+    for bank in Bank.all {
+      title = "{bank.title} reads "
+      reading = tui.Run { text: river.words_on(bank).join(" ") }
+      lines = tui.wrap([reading], max(columns - title.size, 1))
+      shown = lines.last_items(max(rows / 2, 1))
+      ui.row(() => {
+        ui.label(
+          if shown.size < lines.size { "{bank.title}     … " } else { title },
+          style: picture.bank_style(bank),
+        )
+        ui.text(shown.flat_map(line => line.map(run => run.text)).join(""), width: :fill)
+      })
+    }
   })
 }
 

@@ -7,7 +7,7 @@ const right = "\x1b[C"
 const ctrl_n = "\x0e"
 
 fn after(keys: Str, size: (Int, Int) = (80, 24)) -> (App, Text) {
-  var app = App.new(Set.of(words.parse("a able at no not notable on ton tab table zebra").words))
+  var app = App.new(Set.of(words.parse("a able an at no not notable on ton tab table").words))
   var session = ui.Session.new(size)
   session.send_keys(keys)
   frame = session.render((edit provider) => with ui.View = edit provider { show(edit app) })
@@ -62,4 +62,15 @@ test "the best is the longest finished river, and outlasts a new start" {
 test "a paste is played as far as its first refused word" {
   app = app_after("\x1b[200~no\rnot tea able \x1b[201~")
   expect app.river.south == ["not"] and app.draft == "tea"
+}
+
+test "a reading that's too long for the screen shows its end" {
+  screen = screen_after("a an {"no on ".repeat(100)}not ")
+  expect screen.contains("North     … no no") and screen.contains("no not")
+  expect screen.contains("South     … on on") and screen.contains("quit")
+}
+
+test "the game can be played on a screen of any size" {
+  (app, _) = after("no not table able ", (each(0, 1, 8, 11, 40, 300), each(0, 1, 9, 100)))
+  expect app.river.is_finished()
 }
