@@ -10,6 +10,8 @@ pub type App {
   pub readonly draft: Text = "",
   // Why the draft was refused, until it's changed.
   pub readonly refusal: Refusal? = none,
+  // A problem with the player's word file. It's shown until the draft changes.
+  pub warning: Text? = none,
   // The longest river that has been finished.
   pub readonly best: River? = none,
 }
@@ -20,10 +22,7 @@ pub fn App.new(take listed: WordList) -> App { App { listed: Frozen.of(listed) }
 pub fn App.type_char(edit self, char: Char) {
   letter = char.lower_ascii()
   if char.is_space() { @play_draft() }
-  if letter is 'a'..='z' and not @river.is_finished() {
-    @draft.push_char(letter)
-    @refusal = none
-  }
+  if letter is 'a'..='z' and not @river.is_finished() { @set_draft("{@draft}{letter}") }
 }
 
 // Stops at a word that's refused, so that the rest doesn't run into it.
@@ -43,6 +42,18 @@ pub fn App.play_draft(edit self) {
 
   @set_draft("")
   if @river.is_finished() and @river.length() > (@best?.length() else 0) { @best = @river }
+}
+
+// The draft, if the only thing that stops it from being played is that it isn't listed.
+pub fn App.word_to_add(self) -> Word? {
+  word = try Word.of(@draft)
+  if @listed.has(word) or @river.refusal(word) is not none { none } else { word }
+}
+
+pub fn App.add_and_play(edit self, word: Word) {
+  _ = @listed.edit_value((edit listed) => listed.add(word))
+  @set_draft(word)
+  @play_draft()
 }
 
 // Erases a letter. If there's none, the last word comes off the river to be edited.
@@ -69,6 +80,7 @@ pub fn App.start_again(edit self) {
 fn App.set_draft(edit self, take letters: Text) {
   @draft = letters
   @refusal = none
+  @warning = none
 }
 
 // What the player most needs to be told.

@@ -6,10 +6,15 @@ import terminal
 import extra/term_ui as ui
 import ./app { App }
 import ./built_in
+import ./own_words { Place }
 import ./view
 
 // A word game in which two banks divide the same letters at different places.
-data Options is cli.Cli {}
+data Options {
+  words: cli.File?,  // keep your own words in this file, in place of the usual one
+}
+
+Options is cli.Cli
 
 // How long the program has to finish after a signal such as SIGTERM.
 const time_to_stop = 5s
@@ -18,10 +23,10 @@ const time_to_stop = 5s
 const ui_options = ui.Options { uses_mouse: false, uses_alt: false }
 
 // Takes over the terminal, runs the view until it ends, and then puts the terminal back.
-fn run_on_screen(edit app: App) -> ui.Ending {
+fn run_on_screen(edit app: App, place: Place) -> ui.Ending {
   (ending, received) = terminal.full_screen(time_to_stop, screen => with ScreenIo = screen.io() {
     ui.run(edit app, ui_options, (edit state, edit provider) => with ui.View = edit provider {
-      view.show(edit state)
+      view.show(edit state, place)
     })
   })
 
@@ -30,10 +35,30 @@ fn run_on_screen(edit app: App) -> ui.Ending {
   ending
 }
 
-fn main() -> u8 {
-  _ = cli.read<Options>("spaces") catch e { return cli.report(e) }
-  var app = App.new(built_in.list())
-  ending = run_on_screen(edit app) catch e {
+fn place_for(options: Options) -> Place {
+  if options.words is some(file) { :named(file.path()) } else { :usual(own_words.usual_folder()) }
+}
+
+fn load_app(place: Place) -> App {
+  own = own_words.load(place)
+  var listed = built_in.list()
+  listed.extend(own.words)
+
+  var app = App.new(listed)
+  if own.skipped_lines.first() is some(first) {
+    lines = own.skipped_lines.size.with_noun("line", "lines")
+    app.warning = "Words can only have the letters a to z, so entries were skipped on {lines} of "
+      + "your word file, starting at line {first}. Type a word to begin."
+  }
+
+  app
+}
+
+pub fn main() -> u8 {
+  options = cli.read<Options>("spaces") catch e { return cli.report(e) }
+  place = place_for(options) catch e { return io.report(2, "spaces: {e}") }
+  var app = load_app(place) catch e { return io.report(1, "spaces: can't read your words: {e}") }
+  ending = run_on_screen(edit app, place) catch e {
     return io.report(1, "spaces: can't use the terminal: {e}")
   }
 

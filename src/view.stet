@@ -2,6 +2,7 @@
 import extra/term_ui as ui
 import extra/tui { Style }
 import ./app { App }
+import ./own_words
 import ./picture
 import ./river { Bank, Refusal, River }
 
@@ -14,7 +15,7 @@ const how_to_play = """
   """
 
 // This runs again after every key or timer, so the state only changes inside a handler.
-pub fn show(edit app: App) {
+pub fn show(edit app: App, place: own_words.Place) {
   ui.column(height: :fill, gap: 1, padding: (1, 0), () => {
     heading(app)
     river_picture(app)
@@ -28,12 +29,13 @@ pub fn show(edit app: App) {
     ui.key_help()
   })
 
-  handle_keys(edit app)
+  handle_keys(edit app, place)
 }
 
-fn handle_keys(edit app: App) {
+fn handle_keys(edit app: App, place: own_words.Place) {
   if ui.is_pressed(:enter, help: "play") { app.play_draft() }
   if ui.is_pressed(:backspace, help: "undo") { app.erase() }
+  if ui.is_pressed(:char('+'), help: "add word") { add_word(edit app, place) }
   if ui.is_pressed(:right) { app.fill_in() }
   if ui.is_pressed(:escape) { app.clear_draft() }
   if ui.is_pressed(:char('n'), mods: :ctrl, help: "new") { app.start_again() }
@@ -47,6 +49,19 @@ fn handle_keys(edit app: App) {
 
     true
   })
+}
+
+fn add_word(edit app: App, place: own_words.Place) {
+  // A word never seems to have been added unless it was saved.
+  claim before App.add_and_play(_, added) { own_words.save(_, added) returned _ }
+
+  word = app.word_to_add() else return
+  own_words.save(place, word) catch e {
+    app.warning = "\"{word}\" couldn't be saved: {e}"
+    return
+  }
+
+  app.add_and_play(word)
 }
 
 fn heading(app: App) {
@@ -86,6 +101,8 @@ fn readings(river: River) {
 }
 
 fn status_line(app: App) {
+  if app.warning is some(warning) { return ui.text(warning, style: Style { color: :magenta }) }
+
   bank = app.river.behind.title
   overhang = app.river.overhang
   match app.status() {
@@ -111,6 +128,6 @@ fn explanation(app: App, reason: Refusal) -> Text {
     :other_letters =>
       "\"{app.draft}\" doesn't match the letters that stick out, \"{app.river.overhang}\"."
     :same_reading => "Both banks would read \"{app.draft}\". Try a longer or a shorter word."
-    :unlisted => "\"{app.draft}\" isn't in the word list."
+    :unlisted => "\"{app.draft}\" isn't in the word list. Press + to add it, or Esc to clear it."
   }
 }

@@ -1,5 +1,9 @@
 // A Session runs the view with no terminal.
+import io
+import system { FakeDisk }
 import ./words
+
+with Fs, Disk, FileInfo, FileControl = FakeDisk.new()
 
 const backspace = "\x7f"
 const escape = "\x1b"
@@ -10,7 +14,10 @@ fn after(keys: Str, size: (Int, Int) = (80, 24)) -> (App, Text) {
   var app = App.new(Set.of(words.parse("a able an at no not notable on ton tab table").words))
   var session = ui.Session.new(size)
   session.send_keys(keys)
-  frame = session.render((edit provider) => with ui.View = edit provider { show(edit app) })
+  frame = session.render((edit provider) => with ui.View = edit provider {
+    show(edit app, :named("mine.txt"))
+  })
+
   (app, frame.text())
 }
 
@@ -73,4 +80,22 @@ test "a reading that's too long for the screen shows its end" {
 test "the game can be played on a screen of any size" {
   (app, _) = after("no not table able ", (each(0, 1, 8, 11, 40, 300), each(0, 1, 9, 100)))
   expect app.river.is_finished()
+}
+
+test "+ saves and plays a new word, which can get past a dead end" {
+  app = app_after("notable no tab lemon+")
+  expect app.river.south == ["no", "tab", "lemon"] and app.listed.has("lemon")
+  expect io.read_text("mine.txt") == "lemon\n"
+}
+
+test "+ doesn't save nothing, a listed word, or one that doesn't fit" {
+  expect app_after("no {each("", "not", "lemon")}+").river.south == []
+  expect not io.exists("mine.txt")
+}
+
+test "a word that can't be saved isn't added, and the player is told" {
+  Fs.free_bytes = 0
+  (app, screen) = after("lemon+")
+  expect screen.contains("\"lemon\" couldn't be saved")
+  expect app.draft == "lemon" and not app.listed.has("lemon")
 }

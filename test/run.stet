@@ -2,6 +2,7 @@
 //
 // Keep this to starting, a key or two and quitting. Test whole screens with a ui.Session.
 import exec
+import io
 import net
 import settings
 import tasks
@@ -22,6 +23,8 @@ fn main() {
     output: :terminal,
     rows: 24,
     columns: 80,
+    // This keeps the game away from the words of whoever runs the test.
+    settings: [exec.EnvVar { name: "XDG_DATA_HOME", value: "data" }],
     input_permit: exec.any_input(),
   }
 
@@ -31,9 +34,12 @@ fn main() {
   wait_for(terminal, edit screen, "North begins")
   terminal.add("no not table able\r".bytes)
   wait_for(terminal, edit screen, "end together: 7 letters")
+  terminal.add("\x0eoxbow+".bytes)
+  wait_for(terminal, edit screen, "North reads oxbow")
   terminal.add("\x11".bytes)
 
   // Read to the end, since it can't end while the terminal's buffer is full.
   while tasks.limit_waits(10s, () => terminal.next()) is not none {}
   if not exec.wait_for_end(child) is :exited(0) { panic("it didn't end cleanly") }
+  if io.read_text("data/spaces-have-moved/words.txt") != "oxbow\n" { panic("it didn't save") }
 }

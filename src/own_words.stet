@@ -1,0 +1,40 @@
+// The file in which a player extends the word list.
+import io
+import settings
+import ./words { Parsed, Word }
+
+pub fn usual_folder() -> Path {
+  settings.path("XDG_DATA_HOME/spaces-have-moved")
+    else settings.path("LOCALAPPDATA/spaces-have-moved")
+    else settings.path("HOME/.local/share/spaces-have-moved")
+    else fail settings.invalid("HOME", "it isn't set, so name a file with --words")
+}
+
+// A file that the player named, or the usual one, whose folder is made when it's first needed.
+pub type Place = named(Path) | usual(folder: Path)
+
+fn Place.file(self) -> Path {
+  match self {
+    :named(file) => file
+    :usual(folder) => "{folder}/words.txt"
+  }
+}
+
+pub fn load(place: Place) -> Parsed {
+  contents = io.read(place.file()) catch io.Error { reason: :missing, .. } { return Parsed {} }
+  words.parse(contents.utf8_lossy())
+}
+
+// The file is replaced whole, because a crash during an append could leave part of a word, which
+// would then count as a word.
+pub fn save(place: Place, word: Word) {
+  if place is :usual(folder) { io.make_folders(folder) }
+  io.update(place.file(), wait: 2s, contents => with_word(contents else [], word))
+}
+
+fn with_word(contents: [u8], word: Word) -> List<u8> {
+  claim contents.is_prefix_of(result)
+
+  separator = if contents.is_empty() or contents.ends_with("\n") { "" } else { "\n" }
+  concat([contents, "{separator}{word}\n"])
+}

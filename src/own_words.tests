@@ -1,0 +1,71 @@
+// These tests run the whole game on a simulated machine.
+import extra/tui
+import server/scenarios { HostProcess, becomes_true, power_loss, read_file, start_command }
+import ./main
+
+fn shows(game: HostProcess, expected: Str) -> Bool {
+  becomes_true(2s, () => {
+    var pane = tui.Pane.new(80, 24, 0)
+    _ = pane.push(game.terminal_output().bytes)
+    pane.frame(0).text().contains(expected)
+  })
+}
+
+fn start_game(arguments: Str = "--words mine.txt") -> HostProcess {
+  game = start_command(arguments, has_terminal: true)
+  expect shows(game, "0 letters")
+  game
+}
+
+test "an added word counts the next time, even after a power cut" with scenarios {
+  scenarios.run(main.main, autostart: false, settings: ["HOME=/home/ann"], () => {
+    first = start_game("")
+    first.type_text("oxbow+")
+    expect shows(first, "North reads oxbow")
+    power_loss()
+    expect read_file("/home/ann/.local/share/spaces-have-moved/words.txt") == "oxbow\n"
+
+    second = start_game("")
+    second.type_text("oxbow ox bow ")
+    expect shows(second, "end together: 5 letters")
+  })
+}
+
+test "two games that add words at once keep both, and all that the file had" with scenarios {
+  scenarios.run(main.main, autostart: false, files: [("mine.txt", "Rill # it's a stream")], () => {
+    (first, second) = (start_game(), start_game())
+    first.type_text("oxbow+")
+    second.type_text("sluice+")
+    expect shows(first, "North reads oxbow") and shows(second, "North reads sluice")
+    expect (read_file("mine.txt") else "").lines().sorted()
+      == ["Rill # it's a stream", "oxbow", "sluice"]
+  })
+}
+
+test "whatever fails during a save, the file has the whole word or none of it" with scenarios {
+  scenarios.run(main.main, autostart: false, files: [("mine.txt", "rill\n")], () => {
+    game = start_game()
+    simulate(() => {
+      game.type_text("oxbow+\x11")
+      _ = game.wait_for_exit(1s)
+    })
+
+    expect read_file("mine.txt") is some("rill\n" | "rill\noxbow\n")
+  })
+}
+
+test "entries that aren't words are reported, and the rest still count" with scenarios {
+  scenarios.run(main.main, autostart: false, files: [("mine.txt", "rill\ncan't\ncafé\n")], () => {
+    game = start_game()
+    expect shows(game, "skipped on 2 lines") and shows(game, "starting at line 2")
+    game.type_text("rill ")
+    expect shows(game, "North reads rill")
+  })
+}
+
+test "a word file that can't be read isn't taken for an empty one" with scenarios {
+  scenarios.run(main.main, autostart: false, files: [("folder/file", "")], () => {
+    game = start_command("--words folder", has_terminal: true)
+    expect game.wait_for_exit(1s) == 1 and shows(game, "can't read your words")
+  })
+}
