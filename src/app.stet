@@ -1,4 +1,5 @@
 // One sitting at the game, and what the player can do in it. It knows nothing about the screen.
+import ./hints { Hint }
 import ./river { Refusal, River }
 import ./words { Word, WordList }
 
@@ -14,6 +15,8 @@ pub type App {
   pub warning: Text? = none,
   // The longest river that has been finished.
   pub readonly best: River? = none,
+  // The hints for the river as it stands, or none while they're hidden.
+  pub readonly hints: Frozen<List<Hint>>? = none,
 }
 
 pub fn App.new(take listed: WordList) -> App { App { listed: Frozen.of(listed) } }
@@ -41,6 +44,7 @@ pub fn App.play_draft(edit self) {
   }
 
   @set_draft("")
+  @refresh_hints()
   if @river.is_finished() and @river.length() > (@best?.length() else 0) { @best = @river }
 }
 
@@ -62,6 +66,7 @@ pub fn App.erase(edit self) {
     @set_draft(@draft[..@draft.size - 1])
   } else if @river.take_back() is some(word) {
     @set_draft(word)
+    @refresh_hints()
   }
 }
 
@@ -75,7 +80,18 @@ pub fn App.clear_draft(edit self) { @set_draft("") }
 pub fn App.start_again(edit self) {
   @river = River.new()
   @set_draft("")
+  @refresh_hints()
 }
+
+pub fn App.toggle_hints(edit self) {
+  if @hints is none { @find_hints() } else { @hints = none }
+}
+
+fn App.refresh_hints(edit self) {
+  if @hints is not none { @find_hints() }
+}
+
+fn App.find_hints(edit self) { @hints = Frozen.of(hints.find(@river, @listed)) }
 
 fn App.set_draft(edit self, take letters: Text) {
   @draft = letters

@@ -2,6 +2,7 @@
 import extra/term_ui as ui
 import extra/tui { Style }
 import ./app { App }
+import ./hints { Hint, Outlook }
 import ./own_words
 import ./picture
 import ./river { Bank, Refusal, River }
@@ -20,12 +21,13 @@ pub fn show(edit app: App, place: own_words.Place) {
     heading(app)
     river_picture(app)
     ui.column(height: :fixed(2), () => status_line(app))
-    if app.river.north.is_empty() {
+    if app.river.north.is_empty() and app.hints is none {
       ui.column(height: :fill, () => ui.text(how_to_play))
     } else {
       readings(app.river)
     }
 
+    if app.hints is some(found) and not found.is_empty() { hint_rows(found, app.draft) }
     ui.key_help()
   })
 
@@ -35,6 +37,7 @@ pub fn show(edit app: App, place: own_words.Place) {
 fn handle_keys(edit app: App, place: own_words.Place) {
   if ui.is_pressed(:enter, help: "play") { app.play_draft() }
   if ui.is_pressed(:backspace, help: "undo") { app.erase() }
+  if ui.is_pressed(:tab, help: "hints") { app.toggle_hints() }
   if ui.is_pressed(:char('+'), help: "add word") { add_word(edit app, place) }
   if ui.is_pressed(:right) { app.fill_in() }
   if ui.is_pressed(:escape) { app.clear_draft() }
@@ -98,6 +101,44 @@ fn readings(river: River) {
       })
     }
   })
+}
+
+table outlook_label(outlook: Outlook) -> (Str, Style) {
+  :finishes   => ("Finishes", Style { color: :cyan, bold: true })
+  :open_water => ("Flows on", Style { color: :cyan })
+  :narrows    => ("Ends soon", Style {})
+  :no_finish  => ("Can't end", Style { dim: true })
+}
+
+// Shows a row for each outlook, with the words that begin with the draft.
+fn hint_rows(found: [Hint], draft: Str) {
+  title_width = 12
+  ui.with_size(height: :fixed(Outlook.all.size), (columns, _) => {
+    for outlook in Outlook.all {
+      (title, style) = outlook_label(outlook)
+      var matching = List<Str>()
+      for hint in found {
+        if hint.outlook == outlook and hint.word.starts_with(draft) { matching.push(hint.word) }
+      }
+
+      words = as_many_as_fit(matching, columns - title_width)
+      ui.label("{title.pad_end(title_width)}{words}", style: style)
+    }
+  })
+}
+
+fn as_many_as_fit(words: [Str], width: Int) -> Text {
+  if words.is_empty() { return "-" }
+  var line = ""
+  for index, word in words {
+    left = words.size - index
+    more = "+{left.with_commas()} more"
+    needed = if left == 1 { word.size } else { word.size + 1 + more.size }
+    if line.size + needed > width { return line + more }
+    line.add(if left == 1 { word } else { "{word} " })
+  }
+
+  line
 }
 
 fn status_line(app: App) {

@@ -99,3 +99,21 @@ test "a word that can't be saved isn't added, and the player is told" {
   expect screen.contains("\"lemon\" couldn't be saved")
   expect app.draft == "lemon" and not app.listed.has("lemon")
 }
+
+test "Tab shows and hides the hints, and typing narrows them" {
+  expect screen_after("no \t").contains("Ends soon   notable not")
+  expect screen_after("no \tnota").contains("Ends soon   notable\n")
+  expect not screen_after(each("no ", "no \t\t")).contains("Ends soon")
+}
+
+test "hints that don't fit on their row are counted" {
+  expect as_many_as_fit(["tab", "table", "tablet"], 16) == "tab +2 more"
+  expect as_many_as_fit(["tab", "table", "tablet"], 17) == "tab table tablet"
+}
+
+test "whatever is pressed, the hints are for the river that's shown" (choices: [u8; 20]) {
+  keys = ["a ", "an ", "no ", "not ", "on ", "table ", "able ", "e+", right, backspace, ctrl_n]
+  app = app_after("\t" + choices.map(choice => "{keys[Int(choice) % keys.size]}").join(""))
+  shown = app.hints else panic("the hints are hidden")
+  expect shown.value == hints.find(app.river, app.listed)
+}
