@@ -14,7 +14,8 @@ pub const height = 7
 
 const label_width = 7
 const water_row = 3
-const water = Style { color: :numbered(75), background: :numbered(24) }
+const water = Style { color: :cyan, background: :blue }
+const afloat = Style { ..water, color: :numbered(15) }
 const ripples = "~   ~~      ~    ~~~       ~  ~      "
 
 // How many letters of open river are kept in view past the cursor and the overhang.
@@ -78,11 +79,11 @@ fn draw_scenery(edit frame: Frame, drift: Int) {
 fn draw_current(edit frame: Frame, origin: Int, river: River) {
   agreed = river.words_on(river.behind).join("")
   if not river.overhang.is_empty() {
-    frame.put(origin + 2 * agreed.size, water_row, " {spaced(river.overhang)} ", water)
+    frame.put(origin + 2 * agreed.size, water_row, " {spaced(river.overhang)} ", afloat)
   }
 
   if not agreed.is_empty() {
-    bright = Style { ..water, color: :numbered(231), bold: true }
+    bright = Style { ..afloat, bold: true }
     frame.put(origin, water_row, " {spaced(agreed.upper_ascii())} ", bright)
   }
 }
