@@ -63,7 +63,7 @@ pub fn main() -> u8 {
   }
 
   if app.best is some(best) {
-    Console.print("Your longest river had {best.length()} letters:")
+    Console.print("Your longest river had {best.length().with_commas()} letters:")
     for bank in [best.north, best.south] { Console.print("  {bank.join(" ")}") }
   }
 

@@ -68,7 +68,7 @@ fn add_word(edit app: App, place: own_words.Place) {
 }
 
 fn heading(app: App) {
-  best = if app.best is some(longest) { " · best {longest.length()}" } else { "" }
+  best = if app.best is some(longest) { " · best {longest.length().with_commas()}" } else { "" }
   ui.row(gap: 1, () => {
     ui.label("THE SPACES HAVE MOVED", style: Style { bold: true }, width: :fill)
     ui.label("{app.river.length().with_noun("letter", "letters")}{best}")
@@ -146,6 +146,7 @@ fn status_line(app: App) {
 
   bank = app.river.behind.title
   overhang = app.river.overhang
+  letters = app.river.length().with_commas()
   match app.status() {
     :opening => ui.text("{bank} begins. Type any word, and then Space or Enter.")
     :flowing => ui.text(
@@ -157,7 +158,7 @@ fn status_line(app: App) {
       style: Style { color: :red, bold: true },
     )
     :finished => ui.text(
-      "The banks end together: {app.river.length()} letters, read two ways! Ctrl-N starts a new river.",
+      "The banks end together: {letters} letters, read two ways! Ctrl-N starts a new river.",
       style: Style { color: :cyan, bold: true },
     )
   }

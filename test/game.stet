@@ -1,0 +1,50 @@
+// Runs the built program, PROGRAM, on a terminal of its own, for the scripts beside this file.
+import exec
+import net
+import settings
+import tasks
+import extra/tui
+
+const patience = 60s
+
+// Each step is some keys, and a text that the screen then has to show. Ctrl-Q follows the last.
+pub fn play(steps: [(Str, Str)]) {
+  program = settings.program("PROGRAM") else panic("PROGRAM isn't set")
+  options = exec.Start {
+    input: :terminal,
+    output: :terminal,
+    rows: 24,
+    columns: 80,
+    // This keeps the game away from the words of whoever runs the test.
+    settings: [exec.EnvVar { name: "XDG_DATA_HOME", value: "data" }],
+    input_permit: exec.any_input(),
+  }
+
+  :started(child) = exec.start(program, options) else panic("it didn't start")
+  terminal = Exec.stream(child, :input) else panic("it has no terminal")
+  var screen = tui.Pane.new(80, 24, 0)
+  press(terminal, edit screen, "", "North begins")
+  for (keys, expected) in steps { press(terminal, edit screen, keys, expected) }
+  terminal.add("\x11".bytes)
+
+  // Read to the end, since it can't end while the terminal's buffer is full.
+  while tasks.limit_waits(patience, () => terminal.next()) is not none {}
+  if not exec.wait_for_end(child) is :exited(0) { panic("it didn't end cleanly") }
+}
+
+// Types the keys, and plays the output on `screen`, a terminal emulator, until that shows the text.
+fn press(terminal: net.Conn, edit screen: tui.Pane, keys: Str, expected: Str) {
+  start = Clock.monotonic()
+  terminal.add(keys.bytes)
+  while not screen.frame(0).text().contains(expected) {
+    // The ripples never stop, so a limit on each read isn't enough.
+    output = tasks.limit_waits(patience, () => terminal.next()) catch _ { none }
+    if output is some(bytes) and Clock.monotonic() - start < patience {
+      _ = screen.push(bytes)
+    } else {
+      panic("it didn't show {expected}, but {screen.frame(0).text()}")
+    }
+  }
+
+  Console.print("{Clock.monotonic() - start}: {expected}")
+}

@@ -1,0 +1,28 @@
+// Plays a river of 10,000 words in the built program, with a word file of 400,000.
+import io
+import random
+import ./game
+
+fn made_up_words(count: Int) -> Text {
+  var text = "", rng = random.new(1)
+  for _ in 0..count {
+    for _ in 0..6 + rng.below(9) { text.push('a' + u8(rng.below(26))) }
+    text.push('\n')
+  }
+
+  text
+}
+
+fn main() {
+  file: Path = "data/spaces-have-moved/words.txt"
+  own_words = made_up_words(400_000)
+  io.make_folders("data/spaces-have-moved")
+  io.save(file, own_words)
+  game.play([
+    ("\t", "Flows on"),
+    ("\t\x1b[200~a an {"no on ".repeat(5000)}\x1b[201~", "10,001 letters"),
+    ("nice ice ", "end together: 10,005 letters"),
+    ("\x0eoxbow+", "North reads oxbow"),
+  ])
+  if io.read_text(file) != own_words + "oxbow\n" { panic("the word file is wrong") }
+}
