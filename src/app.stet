@@ -18,6 +18,8 @@ pub type App {
   // The hints for the river as it stands, or none while they're hidden.
   pub readonly hints: Frozen<List<Hint>>? = none,
 }
+  claim @refusal is none or not @draft.is_empty()
+  claim if @best is some(longest) { longest.is_finished() }
 
 pub fn App.new(take listed: WordList) -> App { App { listed: Frozen.of(listed) } }
 
@@ -55,6 +57,10 @@ pub fn App.word_to_add(self) -> Word? {
 }
 
 pub fn App.add_and_play(edit self, word: Word) {
+  claim every entry: Word {
+    @listed.has(entry) == (entry == word or (old @listed).has(entry))
+  }
+
   _ = @listed.edit_value((edit listed) => listed.add(word))
   @set_draft(word)
   @play_draft()
@@ -103,7 +109,9 @@ fn App.set_draft(edit self, take letters: Text) {
 pub type Status = refused(Refusal) | dead_end | finished | opening | flowing
 
 pub fn App.status(self) -> Status {
-  claim if result is not :refused(_) { (result is :dead_end) == @river.is_dead_end(@listed) }
+  // A dead end is never made up, and only a mistake in the draft is reported ahead of one.
+  claim if result is :dead_end { @river.is_dead_end(@listed) }
+  claim if @draft.is_empty() and @river.is_dead_end(@listed) { result is :dead_end }
 
   if @refusal is some(reason) { return :refused(reason) }
   if not @river.agrees_with(@draft) { return :refused(:other_letters) }
