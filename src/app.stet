@@ -34,7 +34,7 @@ pub fn App.type_char(edit self, char: Char) {
 pub fn App.paste(edit self, text: Str) {
   for char in text.chars {
     @type_char(char)
-    if @refusal is not none { return }
+    if char.is_space() and @refusal is not none { return }
   }
 }
 

@@ -71,6 +71,10 @@ test "a paste is played as far as its first refused word" {
   expect app.river.south == ["not"] and app.draft == "tea"
 }
 
+test "a refusal from before a paste doesn't stop it" {
+  expect app_after("no nota \x1b[200~-ble \x1b[201~").river.south == ["notable"]
+}
+
 test "a reading that's too long for the screen shows its end" {
   screen = screen_after("a an {"no on ".repeat(100)}not ")
   expect screen.contains("North     … no no") and screen.contains("no not")

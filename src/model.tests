@@ -1,0 +1,133 @@
+// A slow, plain model of a sitting, written from SPEC.md and NOTES.md. It uses none of the game's
+// code, and works everything out again from the words that have been played.
+
+pub data Banks { north: List<Text> = [], south: List<Text> = [] }
+
+pub fn Banks.is_norths_turn(self) -> Bool { @north.join("").size <= @south.join("").size }
+
+pub fn Banks.length(self) -> Int { min(@north.join("").size, @south.join("").size) }
+
+pub fn Banks.overhang(self) -> Text {
+  ahead = if @is_norths_turn() { @south.join("") } else { @north.join("") }
+  ahead[@length()..]
+}
+
+pub fn Banks.is_finished(self) -> Bool { @length() > 0 and @overhang().is_empty() }
+
+fn Banks.and_then(take self, word: Str) -> Banks {
+  if @is_norths_turn() { @north.push(word) } else { @south.push(word) }
+  self
+}
+
+pub fn Banks.fits(self, word: Str) -> Bool {
+  next = @and_then(word)
+  (north, south) = (next.north.join(""), next.south.join(""))
+  south_breaks = breaks(next.south)
+  (north.starts_with(south) or south.starts_with(north))
+    and breaks(next.north).all(at => not south_breaks.has(at) or at == north.size == south.size)
+    and next.north != next.south
+}
+
+// How many letters come before the end of each word.
+pub fn breaks(bank: [Text]) -> List<Int> {
+  List.filled_by(bank.size, index => bank[..index + 1].sum(word => word.size))
+}
+
+pub data Model {
+  listed: List<Text>,
+  moves: List<Text> = [],
+  draft: Text = "",
+  is_refused: Bool = false,
+  is_unsaved: Bool = false,
+  shows_hints: Bool = false,
+  // Every river that has been finished, and every word that has been saved, in order.
+  finishes: List<Banks> = [],
+  saved: List<Text> = [],
+}
+
+pub fn Model.banks(self) -> Banks {
+  var banks = Banks {}
+  for word in @moves { banks = banks.and_then(word) }
+  banks
+}
+
+pub fn Model.fitting(self) -> List<Text> {
+  banks = @banks()
+  @listed.filter(word => banks.fits(word))
+}
+
+pub fn Model.best(self) -> Banks? {
+  @finishes.first_where(best => @finishes.all(other => other.length() <= best.length()))
+}
+
+pub fn Model.retype(edit self, take draft: Text) {
+  (@draft, @is_refused, @is_unsaved) = (draft, false, false)
+}
+
+// Returns false if it played a word that was refused.
+pub fn Model.type_char(edit self, char: Char) -> Bool {
+  if char is 'a'..='z' | 'A'..='Z' and not @banks().is_finished() {
+    @retype("{@draft}{char}".lower_ascii())
+  }
+
+  if char is not ' ' | '\t' | '\n' or @draft.is_empty() { return true }
+  @is_refused = not @fitting().has(@draft)
+  if @is_refused { return false }
+
+  @moves.push(@draft)
+  @retype("")
+  if @banks().is_finished() { @finishes.push(@banks()) }
+  true
+}
+
+pub fn Model.paste(edit self, text: Str) {
+  for char in text.chars {
+    if not @type_char(char) { return }
+  }
+}
+
+pub fn Model.erase(edit self) {
+  if not @draft.is_empty() {
+    @retype(@draft.first_bytes(@draft.size - 1))
+  } else if @moves.pop() is some(word) {
+    @retype(word)
+  }
+}
+
+pub fn Model.fill_in(edit self) {
+  overhang = @banks().overhang()
+  if overhang.starts_with(@draft) { @retype(overhang) }
+}
+
+pub fn Model.add_word(edit self, can_save: Bool) {
+  if @draft.is_empty() or @listed.has(@draft) or not @banks().fits(@draft) { return }
+  @is_unsaved = not can_save
+  if can_save {
+    @listed.push(@draft)
+    @saved.push(@draft)
+    _ = @type_char(' ')
+  }
+}
+
+pub fn Model.start_again(edit self) {
+  @moves = []
+  @retype("")
+}
+
+// How the message under the river has to begin.
+pub fn Model.message(self) -> Text {
+  banks = @banks()
+  overhang = banks.overhang()
+  common = min(@draft.size, overhang.size)
+  if @is_unsaved { return "\"{@draft}\" couldn't be saved" }
+  if @draft[..common] != overhang[..common] { return "\"{@draft}\" doesn't match" }
+  if @is_refused and banks.fits(@draft) { return "\"{@draft}\" isn't in the word list" }
+  if @is_refused { return "Both banks would read \"{@draft}\"" }
+  if banks.is_finished() { return "The banks end together: {banks.length()} letters" }
+  if @fitting().is_empty() {
+    return "Dead end: no listed word carries on from \"{overhang}\""
+  }
+
+  if @moves.is_empty() { return "North begins" }
+  "{if banks.is_norths_turn() { "North" } else { "South" }} is behind by \"{overhang}\""
+}

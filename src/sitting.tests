@@ -1,0 +1,145 @@
+// Presses generated keys in the real view and in the model, and compares them after each step.
+import io
+import system { FakeDisk }
+import extra/term_ui as ui
+import ./app { App }
+import ./hints
+import ./model { Banks, Model }
+import ./river { River }
+import ./view
+import ./words { Word }
+
+with Fs, Disk, FileInfo, FileControl = FakeDisk.new()
+
+// Short words of a and b overlap often, so they soon reach finishes, ties and dead ends.
+const short_words = words.parse("a b aa ab ba bb aab aba abb baa bab bba abab baab").words
+
+table Key | char: Char {
+  a       | 'a'
+  b       | 'b'
+  capital | 'B'
+  space   | ' '
+  comma   | ','
+  accent  | 'é'
+}
+
+type Step =
+  | press(Key)
+  | play_fitting(u8)  // Clears the draft, and plays a listed word that fits.
+  | play_on(u8)       // Does that six times, or until no word fits.
+  | enter
+  | backspace
+  | escape
+  | right
+  | tab
+  | plus(can_save: Bool)
+  | ctrl_n
+  | paste(Pasted)
+
+type Pasted = List<Key> where it.size <= 12
+
+type Game { app: App, model: Model, session: ui.Session = ui.Session.new((80, 24)) }
+
+fn Game.new(listed: [Word]) -> Game {
+  Game { app: App.new(Set.of(listed)), model: Model { listed: listed.map(word => "{word}") } }
+}
+
+fn Game.take_step(edit self, step: Step) {
+  keys: Text = match step {
+    :press(key) => {
+      _ = @model.type_char(key.char)
+      "{key.char}"
+    }
+    :play_fitting(choice) => {
+      fitting = @model.fitting()
+      if fitting.is_empty() { return }
+      word = fitting[Int(choice) % fitting.size]
+      @model.retype(word)
+      _ = @model.type_char(' ')
+      "\x1b{word} "
+    }
+    :play_on(choice) => {
+      for turn in 0..6 { @take_step(:play_fitting(choice >> turn)) }
+      return
+    }
+    :enter => {
+      _ = @model.type_char('\n')
+      "\r"
+    }
+    :backspace => {
+      @model.erase()
+      "\x7f"
+    }
+    :escape => {
+      @model.retype("")
+      "\x1b"
+    }
+    :right => {
+      @model.fill_in()
+      "\x1b[C"
+    }
+    :tab => {
+      @model.shows_hints = not @model.shows_hints
+      "\t"
+    }
+    :plus(can_save) => {
+      Fs.free_bytes = if can_save { 1_000_000 } else { 0 }
+      @model.add_word(can_save)
+      "+"
+    }
+    :ctrl_n => {
+      @model.start_again()
+      "\x0e"
+    }
+    :paste(pasted) => {
+      text = pasted.map(key => "{key.char}").join("")
+      @model.paste(text)
+      "\x1b[200~{text}\x1b[201~"
+    }
+  }
+
+  // The screen grows with the letters that the message quotes, so that it begins on one row.
+  @session.resize((80 + @model.draft.size + @model.banks().overhang().size, 24))
+  @session.send_keys(keys, uses_alt: false)
+  frame = @session.render((edit provider) => with ui.View = edit provider {
+    view.show(edit @app, :named("mine.txt"))
+  })
+
+  expect_same_state(@app, @model)
+  expect_on_screen(frame.text().lines(), @model)
+}
+
+fn banks_of(river: River) -> Banks {
+  Banks { north: river.north.map(word => "{word}"), south: river.south.map(word => "{word}") }
+}
+
+fn expect_same_state(app: App, model: Model) {
+  expect banks_of(app.river) == model.banks()
+  expect app.draft == model.draft
+  expect app.best.map(banks_of) == model.best()
+  expect app.listed.keys().map(word => "{word}") == model.listed
+  expect (app.hints is not none) == model.shows_hints
+  if app.hints is some(shown) { expect shown.value == hints.find(app.river, app.listed) }
+
+  file = io.read_text("mine.txt") catch io.Error { reason: :missing, .. } { "" }
+  expect file == model.saved.map(word => "{word}\n").join("")
+}
+
+const message_row = 10
+
+fn expect_on_screen(rows: [Str], model: Model) {
+  banks = model.banks()
+  best = if model.best() is some(longest) { " · best {longest.length()}" } else { "" }
+  expect rows[0].ends_with(" {banks.length().with_noun("letter", "letters")}{best}")
+  expect rows[message_row].trim().first_bytes(model.message().size) == model.message()
+}
+
+test "a sitting matches the model" (is_listed: [Bool; 14], steps: [Step; 30]) {
+  var listed = List<Word>()
+  for index, word in short_words {
+    if is_listed[index] { listed.push(word) }
+  }
+
+  var game = Game.new(listed)
+  for step in steps { game.take_step(step) }
+}
