@@ -1,6 +1,7 @@
 // One sitting at the game, and what the player can do in it. It knows nothing about the screen.
 import ./hints { Hint }
 import ./river { Refusal, River }
+import ./rules
 import ./words { Word, WordList }
 
 pub type App {
@@ -18,7 +19,11 @@ pub type App {
   // The hints for the river as it stands, or none while they're hidden.
   pub readonly hints: Frozen<List<Hint>>? = none,
 }
-  claim @refusal is none or not @draft.is_empty()
+  // A refusal is never left over from another draft, river or list, where it could hide a dead end.
+  claim if @refusal is not none {
+    not @draft.is_empty() and not rules.is_playable(@river.north, @river.south, @draft, @listed)
+  }
+  claim if @river.is_finished() { @draft.is_empty() }
   claim if @best is some(longest) { longest.is_finished() }
 
 pub fn App.new(take listed: WordList) -> App { App { listed: Frozen.of(listed) } }
@@ -45,9 +50,9 @@ pub fn App.play_draft(edit self) {
     return
   }
 
-  @set_draft("")
-  @refresh_hints()
+  (@draft, @refusal, @warning) = ("", none, none)
   if @river.is_finished() and @river.length() > (@best?.length() else 0) { @best = @river }
+  @refresh_hints()
 }
 
 // The draft, if the only thing that stops it from being played is that it isn't listed.
@@ -57,12 +62,13 @@ pub fn App.word_to_add(self) -> Word? {
 }
 
 pub fn App.add_and_play(edit self, word: Word) {
+  require @river.refusal(word) is none
   claim every entry: Word {
     @listed.has(entry) == (entry == word or (old @listed).has(entry))
   }
 
-  _ = @listed.edit_value((edit listed) => listed.add(word))
   @set_draft(word)
+  _ = @listed.edit_value((edit listed) => listed.add(word))
   @play_draft()
 }
 
@@ -84,8 +90,8 @@ pub fn App.fill_in(edit self) {
 pub fn App.clear_draft(edit self) { @set_draft("") }
 
 pub fn App.start_again(edit self) {
-  @river = River.new()
   @set_draft("")
+  @river = River.new()
   @refresh_hints()
 }
 
@@ -100,6 +106,8 @@ fn App.refresh_hints(edit self) {
 fn App.find_hints(edit self) { @hints = Frozen.of(hints.find(@river, @listed)) }
 
 fn App.set_draft(edit self, take letters: Text) {
+  proved require letters.is_empty() or not @river.is_finished()
+
   @draft = letters
   @refusal = none
   @warning = none
@@ -110,8 +118,12 @@ pub type Status = refused(Refusal) | dead_end | finished | opening | flowing
 
 pub fn App.status(self) -> Status {
   // A dead end is never made up, and only a mistake in the draft is reported ahead of one.
-  claim if result is :dead_end { @river.is_dead_end(@listed) }
-  claim if @draft.is_empty() and @river.is_dead_end(@listed) { result is :dead_end }
+  spec is_mistaken =
+    @refusal is not none or not rules.could_match(@river.north, @river.south, @draft)
+  claim (result is :dead_end)
+    == (rules.is_dead_end(@river.north, @river.south, @listed) and not is_mistaken)
+  claim (result is :refused(_)) == is_mistaken
+  claim (result is :finished) == rules.end_together(@river.north, @river.south)
 
   if @refusal is some(reason) { return :refused(reason) }
   if not @river.agrees_with(@draft) { return :refused(:other_letters) }

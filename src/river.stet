@@ -49,6 +49,8 @@ pub fn River.is_finished(self) -> Bool {
 
 // Whether these letters and the overhang are the same, as far as the shorter of them reaches.
 pub fn River.agrees_with(self, letters: Str) -> Bool {
+  claim result == rules.could_match(@north, @south, letters)
+
   letters.starts_with(@overhang) or @overhang.starts_with(letters)
 }
 
@@ -91,9 +93,7 @@ pub fn overhang_after(overhang: Str, word: Str) -> Str {
 }
 
 pub fn River.is_dead_end(self, listed: WordList) -> Bool {
-  claim result
-    == (not rules.end_together(@north, @south)
-      and every word in listed { not rules.fits(@north, @south, word) })
+  claim result == rules.is_dead_end(@north, @south, listed)
 
   not @is_finished() and listed.all(word => @refusal(word) is not none)
 }

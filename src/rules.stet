@@ -1,6 +1,6 @@
 // The rules of the game, as SPEC.md words them. They're only for claims, and share nothing with the
 // code that they judge.
-import ./words { Word }
+import ./words { Word, WordList }
 
 // A bank's letters, without its spaces.
 pub spec fn spelled(bank: [Word]) -> [u8] { bank.flat_map(word => word.bytes) }
@@ -45,6 +45,21 @@ pub spec fn fits(north: [Word], south: [Word], word: Word) -> Bool {
 
 pub spec fn end_together(north: [Word], south: [Word]) -> Bool {
   north.size > 0 and spelled(north).size == spelled(south).size
+}
+
+pub spec fn is_dead_end(north: [Word], south: [Word], listed: WordList) -> Bool {
+  not end_together(north, south) and every word in listed { not fits(north, south, word) }
+}
+
+pub spec fn is_playable(north: [Word], south: [Word], letters: Str, listed: WordList) -> Bool {
+  Word.of(letters) is some(word) and listed.has(word) and fits(north, south, word)
+}
+
+// The banks would still spell alike with these letters on the one that's behind.
+pub spec fn could_match(north: [Word], south: [Word], letters: [u8]) -> Bool {
+  (behind, ahead) = if is_norths_turn(north, south) { (north, south) } else { (south, north) }
+  (spelled(behind) + letters).is_prefix_of(spelled(ahead))
+    or spelled(ahead).is_prefix_of(spelled(behind) + letters)
 }
 
 // North opened, and a bank has only added to its words while it was behind.

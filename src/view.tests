@@ -49,6 +49,16 @@ test "a dead end is declared, and Backspace leads out of it" {
   expect app_after("notable no tab {backspace}le ").river.is_finished()
 }
 
+test "a dead end stays on the screen while the letters that are typed match" {
+  expect screen_after("notable no tab {each("l", "le", "lemon", right)}").contains("Dead end")
+}
+
+test "a dead end comes back once a mistake is erased" {
+  mistake = each("lx", "lemon ")
+  expect not screen_after("notable no tab {mistake}").contains("Dead end")
+  expect screen_after("notable no tab {mistake}{backspace}").contains("Dead end")
+}
+
 test "Right fills in the overhang without losing letters, and Escape clears the draft" {
   expect app_after("no {right}t").draft == "not"
   expect app_after("no nota{right}").draft == "nota"
