@@ -2,6 +2,7 @@
 import ./hints { Hint }
 import ./river { Refusal, River }
 import ./rules
+import ./sitting { Sitting }
 import ./words { Word, WordList }
 
 pub type App {
@@ -23,13 +24,40 @@ pub type App {
   claim if @refusal is not none {
     not @draft.is_empty() and not rules.is_playable(@river.north, @river.south, @draft, @listed)
   }
+  claim @draft.bytes.all(letter => letter is 'a'..='z')
   claim if @river.is_finished() { @draft.is_empty() }
   claim if @best is some(longest) { longest.is_finished() }
+  // The best keeps up with each finish, and only gives way to a longer one.
+  claim if @river.is_finished() { length_of(@best) >= length_of(@river) }
+  claim every method {
+    @best == old @best or (@best == some(@river) and length_of(@best) > length_of(old @best))
+  }
+  claim every method except [add_and_play] { identical(@listed, old @listed) }
 
-pub fn App.new(take listed: WordList) -> App { App { listed: Frozen.of(listed) } }
+spec fn length_of(river: River?) -> Int {
+  if river is some(banks) { rules.length(banks.north, banks.south) } else { 0 }
+}
+
+pub fn App.new(take listed: WordList) -> App {
+  claim result.listed.value == old listed and result.best is none
+  claim result.sitting() == Sitting { north: [], south: [], draft: [] }
+
+  App { listed: Frozen.of(listed) }
+}
+
+pub spec fn App.sitting(self) -> Sitting {
+  Sitting {
+    north: @river.north,
+    south: @river.south,
+    draft: @draft.bytes,
+    is_refused: @refusal is not none,
+  }
+}
 
 // A letter joins the draft, and a space or a line break plays it. Anything else is ignored.
 pub fn App.type_char(edit self, char: Char) {
+  claim @sitting() == sitting.after_typing((old self).sitting(), char, @listed)
+
   letter = char.lower_ascii()
   if char.is_space() { @play_draft() }
   if letter is 'a'..='z' and not @river.is_finished() { @set_draft("{@draft}{letter}") }
@@ -37,13 +65,21 @@ pub fn App.type_char(edit self, char: Char) {
 
 // Stops at a word that's refused, so that the rest doesn't run into it.
 pub fn App.paste(edit self, text: Str) {
+  claim @sitting() == sitting.after_pasting((old self).sitting(), text.char_list(), @listed)
+
   for char in text.chars {
+    invariant identical(@listed, old @listed)
+    invariant sitting.after_pasting(@sitting(), _rest.char_list(), @listed)
+      == sitting.after_pasting((old self).sitting(), text.char_list(), @listed)
+
     @type_char(char)
     if char.is_space() and @refusal is not none { return }
   }
 }
 
 pub fn App.play_draft(edit self) {
+  claim @sitting() == sitting.after_playing((old self).sitting(), @listed)
+
   word = Word.of(@draft) else return
   @river.play(word, @listed) catch reason {
     @refusal = reason
@@ -57,6 +93,11 @@ pub fn App.play_draft(edit self) {
 
 // The draft, if the only thing that stops it from being played is that it isn't listed.
 pub fn App.word_to_add(self) -> Word? {
+  claim every word: Word {
+    (result == some(word))
+      == (word == @draft and not @listed.has(word) and rules.fits(@river.north, @river.south, word))
+  }
+
   word = try Word.of(@draft)
   if @listed.has(word) or @river.refusal(word) is not none { none } else { word }
 }
@@ -67,6 +108,9 @@ pub fn App.add_and_play(edit self, word: Word) {
     @listed.has(entry) == (entry == word or (old @listed).has(entry))
   }
 
+  // The word counts at once.
+  claim @sitting() == sitting.with_word((old self).sitting(), word)
+
   @set_draft(word)
   _ = @listed.edit_value((edit listed) => listed.add(word))
   @play_draft()
@@ -74,6 +118,18 @@ pub fn App.add_and_play(edit self, word: Word) {
 
 // Erases a letter. If there's none, the last word comes off the river to be edited.
 pub fn App.erase(edit self) {
+  spec before = (old self).sitting()
+  claim if before.draft.size > 0 {
+    @sitting() == sitting.with_draft(before, before.draft[..before.draft.size - 1])
+  } else if before.north.size > 0 {
+    // Playing the draft would bring the river back.
+    @refusal is none
+      and Word.of(@draft) is some(word)
+      and sitting.with_word(@sitting(), word) == before
+  } else {
+    @sitting() == before
+  }
+
   if not @draft.is_empty() {
     @set_draft(@draft[..@draft.size - 1])
   } else if @river.take_back() is some(word) {
@@ -84,18 +140,30 @@ pub fn App.erase(edit self) {
 
 // Types the rest of the overhang for the player.
 pub fn App.fill_in(edit self) {
+  claim @river == old @river and (old @draft).bytes.is_prefix_of(@draft)
+  claim @draft
+    == if (old @draft).bytes.is_prefix_of(@river.overhang) { @river.overhang } else { old @draft }
+
   if @river.overhang.starts_with(@draft) { @set_draft(@river.overhang) }
 }
 
-pub fn App.clear_draft(edit self) { @set_draft("") }
+pub fn App.clear_draft(edit self) {
+  claim @sitting() == sitting.with_draft((old self).sitting(), [])
+
+  @set_draft("")
+}
 
 pub fn App.start_again(edit self) {
+  claim @sitting() == Sitting { north: [], south: [], draft: [] }
+
   @set_draft("")
   @river = River.new()
   @refresh_hints()
 }
 
 pub fn App.toggle_hints(edit self) {
+  claim @sitting() == (old self).sitting()
+
   if @hints is none { @find_hints() } else { @hints = none }
 }
 
@@ -106,6 +174,7 @@ fn App.refresh_hints(edit self) {
 fn App.find_hints(edit self) { @hints = Frozen.of(hints.find(@river, @listed)) }
 
 fn App.set_draft(edit self, take letters: Text) {
+  proved require letters.bytes.all(letter => letter is 'a'..='z')
   proved require letters.is_empty() or not @river.is_finished()
 
   @draft = letters

@@ -100,7 +100,7 @@ pub fn River.is_dead_end(self, listed: WordList) -> Bool {
 
 // The number of letters that both banks have reached.
 pub fn River.length(self) -> Size {
-  claim result == min(spelled(@north).size, spelled(@south).size)
+  claim result == rules.length(@north, @south)
 
   min(letter_count(@north), letter_count(@south))
 }
@@ -121,6 +121,14 @@ fn last_break(bank: [Word]) -> Size {
 // Removes the word that was played last, and returns it.
 pub fn River.take_back(edit self) -> Word? {
   claim (result is none) == (old @north).is_empty()
+  claim match result {
+    none => self == old self
+    some(word) => if rules.is_norths_turn(@north, @south) {
+      old @north == @north + [word] and old @south == @south
+    } else {
+      old @south == @south + [word] and old @north == @north
+    }
+  }
 
   if @north.is_empty() { return none }
 

@@ -47,6 +47,10 @@ pub spec fn end_together(north: [Word], south: [Word]) -> Bool {
   north.size > 0 and spelled(north).size == spelled(south).size
 }
 
+pub spec fn length(north: [Word], south: [Word]) -> Int {
+  min(spelled(north).size, spelled(south).size)
+}
+
 pub spec fn is_dead_end(north: [Word], south: [Word], listed: WordList) -> Bool {
   not end_together(north, south) and every word in listed { not fits(north, south, word) }
 }
