@@ -1,6 +1,7 @@
 // The file in which a player extends the word list.
 import io
 import settings
+import ./word_format
 import ./words { Parsed, Word }
 
 pub fn usual_folder() -> Path {
@@ -34,7 +35,13 @@ pub fn save(place: Place, word: Word) {
 
 fn with_word(contents: [u8], word: Word) -> List<u8> {
   claim contents.is_prefix_of(result)
+  claim word_format.in_file(result) == word_format.in_file(contents) + [word.bytes]
 
   separator = if contents.is_empty() or contents.ends_with("\n") { "" } else { "\n" }
+  proof word_format.own_line_adds_just_its_word(
+    contents,
+    separator.bytes + word.bytes + ['\n'],
+    word,
+  )
   concat([contents, "{separator}{word}\n"])
 }

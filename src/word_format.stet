@@ -1,0 +1,154 @@
+// Which words a word file holds, as README.md describes it, and why adding a line leaves them
+// alone. It's only for claims, and shares nothing with the code that reads or writes the file.
+
+pub spec fn in_file(contents: [u8]) -> List<List<u8>> { in_text(contents.utf8_lossy()) }
+
+// A file that has been through two editors can begin with two byte-order marks.
+pub spec fn in_text(text: [u8]) -> List<List<u8>> { on_lines(unmarked(unmarked(text))) }
+
+spec fn unmarked(text: [u8]) -> [u8] {
+  if text.starts_with("\u{feff}") { text[3..] } else { text }
+}
+
+spec fn on_lines(text: [u8]) -> List<List<u8>> { text.line_list().flat_map(on_line) }
+
+pub spec fn on_line(line: [u8]) -> List<List<u8>> { among(line.cut('#').0.word_list()) }
+
+pub spec fn among(entries: [List<u8>]) -> List<List<u8>> {
+  entries.map(entry => entry.map(byte => byte.lower_ascii())).filter(is_word)
+}
+
+spec fn is_word(entry: [u8]) -> Bool {
+  entry.size > 0 and every letter in entry { letter is 'a'..='z' }
+}
+
+// Whether `added` is the word on a line of its own, when it's put after `text`.
+spec fn is_own_line(text: [u8], added: [u8], word: [u8]) -> Bool {
+  is_word(word)
+    and (added == ['\n'] + word + ['\n']
+      or added == word + ['\n'] and (text.size == 0 or text[text.size - 1] == '\n'))
+}
+
+pub proof fn own_line_adds_just_its_word(contents: [u8], added: [u8], word: [u8]) {
+  require is_own_line(contents, added, word)
+  claim in_file(contents + added) == in_file(contents) + [word]
+
+  repair_stops_at_ascii(contents, added)
+  repair_keeps_last_break(contents)
+  text = contents.utf8_lossy().bytes
+  prove is_own_line(text, added, word)
+  mark_stops_at_line(text, added, word)
+  mark_stops_at_line(unmarked(text), added, word)
+  line_adds_word(unmarked(unmarked(text)), added, word)
+}
+
+// `lines` drops a byte-order mark too.
+pub proof fn lines_hold_the_words(text: Str) {
+  claim text.lines().flat_map(line => on_line(line)) == on_lines(unmarked(text))
+
+  all = text.bytes.line_list()
+  if text.starts_with("\u{feff}") and text.size > 3 {
+    rest = text.bytes[3..]
+    prove text.bytes.find_or_end('\n') == rest.find_or_end('\n') + 3
+    prove all[0].starts_with("\u{feff}")
+    prove rest.line_list() == [all[0][3..]] + all[1..]
+  }
+
+  prove text.lines() == unmarked(text).line_list()
+}
+
+proof fn repair_stops_at_ascii(contents: [u8], added: [u8]) {
+  require every byte in added { byte < 128 }
+  decreases contents.size
+  claim (contents + added).utf8_lossy().bytes == contents.utf8_lossy().bytes + added
+
+  utf8_ascii(added)
+  if contents.size > 0 {
+    utf8_lossy_step(contents)
+    utf8_lossy_step(contents + added)
+    size = utf8_first_size(contents)
+    prove utf8_whole(contents + added, 0) == utf8_whole(contents, 0)
+    prove utf8_first_size(contents + added) == size
+    prove (contents + added)[size..] == contents[size..] + added
+    repair_stops_at_ascii(contents[size..], added)
+  }
+}
+
+proof fn repair_keeps_last_break(contents: [u8]) {
+  claim if contents.last() == '\n' { contents.utf8_lossy().bytes.last() == '\n' }
+
+  if contents.last() == '\n' {
+    prove contents == contents[..contents.size - 1] + ['\n']
+    repair_stops_at_ascii(contents[..contents.size - 1], ['\n'])
+  }
+}
+
+proof fn mark_stops_at_line(text: [u8], added: [u8], word: [u8]) {
+  require is_own_line(text, added, word)
+  claim unmarked(text + added) == unmarked(text) + added
+  claim is_own_line(unmarked(text), added, word)
+}
+
+proof fn line_adds_word(text: [u8], added: [u8], word: [u8]) {
+  require is_own_line(text, added, word)
+  decreases text.size
+  claim on_lines(text + added) == on_lines(text) + [word]
+
+  word_is_read(word)
+  end = text.find_or_end('\n')
+  if end < text.size {
+    first_line(text[..end], text[end + 1..])
+    first_line(text[..end], text[end + 1..] + added)
+    prove text == text[..end] + ['\n'] + text[end + 1..]
+    prove text + added == text[..end] + ['\n'] + (text[end + 1..] + added)
+    line_adds_word(text[end + 1..], added, word)
+  } else if added[0] == '\n' {
+    prove text + added == text + ['\n'] + (word + ['\n'])
+    first_line(text, word + ['\n'])
+    prove on_lines(text) == on_line(text)
+  }
+}
+
+proof fn word_is_read(word: [u8]) {
+  require is_word(word)
+  claim on_lines(word + ['\n']) == [word]
+
+  prove word.cut('#').0 == word
+  prove word.word_list() == [word]
+  prove word.map(byte => byte.lower_ascii()) == word
+  prove on_line(word) == [word]
+
+  first_line(word, [])
+}
+
+proof fn first_line(line: [u8], rest: [u8]) {
+  require not line.has('\n')
+  claim on_lines(line + ['\n'] + rest) == on_line(line) + on_lines(rest)
+
+  whole = line + ['\n'] + rest
+  prove whole.find_or_end('\n') == line.size
+  prove whole[line.size + 1..] == rest
+  if line.last() == '\r' {
+    bare = line[..line.size - 1]
+    prove line == bare + ['\r']
+    return_is_blank(bare)
+    prove on_line(line) == on_line(bare)
+    prove whole.line_list() == [bare] + rest.line_list()
+  } else {
+    prove whole.line_list() == [line] + rest.line_list()
+  }
+}
+
+proof fn return_is_blank(line: [u8]) {
+  decreases line.size
+  claim (line + ['\r']).word_list() == line.word_list()
+
+  start = line.word_start(0)
+  if start < line.size {
+    end = line.word_end(start + 1)
+    prove (line + ['\r']).word_start(0) == start
+    prove (line + ['\r']).word_end(start + 1) == end
+    prove (line + ['\r'])[end..] == line[end..] + ['\r']
+    return_is_blank(line[end..])
+  }
+}
