@@ -8,6 +8,11 @@ import ./app { App }
 import ./built_in
 import ./own_words { Place }
 import ./view
+import ./words { Word }
+
+// Nothing else touches the word file, or adds a word without saving it.
+claim never uses files except [own_words.load, own_words.save]
+claim never uses App.add_and_play except [view.add_word]
 
 // A word game in which two banks divide the same letters at different places.
 data Options {
@@ -40,6 +45,15 @@ fn place_for(options: Options) -> Place {
 }
 
 fn load_app(place: Place) -> App {
+  // The list is the built-in one and the player's own, with nothing left out.
+  claim if succeeds {
+    any own_words.load(_) returned loaded {
+      every word: Word {
+        result.listed.has(word) == (built_in.list().has(word) or loaded.words.has(word))
+      }
+    }
+  }
+
   own = own_words.load(place)
   var listed = built_in.list()
   listed.extend(own.words)

@@ -22,6 +22,14 @@ fn Place.file(self) -> Path {
 }
 
 pub fn load(place: Place) -> Parsed {
+  claim never uses files except [files.read]
+  claim before io.read(path, _) { path.display() == place.file().display() }
+  claim if succeeds {
+    (any io.read(_, _) returned contents {
+      words.spellings(result.words) == word_format.in_file(contents)
+    }) or (io.read failed io.Error { reason: :missing, .. } and result.words.is_empty())
+  }
+
   contents = io.read(place.file()) catch io.Error { reason: :missing, .. } { return Parsed {} }
   words.parse(contents.utf8_lossy())
 }
@@ -29,8 +37,17 @@ pub fn load(place: Place) -> Parsed {
 // The file is replaced whole, because a crash during an append could leave part of a word, which
 // would then count as a word.
 pub fn save(place: Place, word: Word) {
+  claim never uses files except [io.make_folders, io.update]
+  claim if succeeds {
+    any io.update(path, _, _, _) returned _ { path.display() == place.file().display() }
+  }
+
   if place is :usual(folder) { io.make_folders(folder) }
-  io.update(place.file(), wait: 2s, contents => with_word(contents else [], word))
+  io.update(place.file(), wait: 2s, contents => {
+    claim word_format.in_file(result) == word_format.in_file(contents else []) + [word.bytes]
+
+    with_word(contents else [], word)
+  })
 }
 
 fn with_word(contents: [u8], word: Word) -> List<u8> {

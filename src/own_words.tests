@@ -1,4 +1,5 @@
-// These tests run the whole game on a simulated machine.
+// Most of these tests run the whole game on a simulated machine.
+import system { FakeDisk }
 import extra/tui
 import server/scenarios { HostProcess, becomes_true, power_loss, read_file, start_command }
 import ./main
@@ -52,6 +53,63 @@ test "whatever fails during a save, the file has the whole word or none of it" w
 
     expect read_file("mine.txt") is some("rill\n" | "rill\noxbow\n")
   })
+}
+
+test "whatever fails, a word that was played with + is still there after a power cut"
+    with scenarios {
+  scenarios.run(main.main, autostart: false, settings: ["HOME=/home/ann"], () => {
+    game = start_game("")
+    simulate(() => {
+      game.type_text("oxbow+")
+      _ = game.wait_for_exit(1s)
+    })
+
+    if shows(game, "North reads oxbow") {
+      power_loss()
+      expect read_file("/home/ann/.local/share/spaces-have-moved/words.txt") == "oxbow\n"
+    }
+  })
+}
+
+test "a word counts the next time, however the file ended" with scenarios {
+  contents = each("rill", "rill\r", "rill # a stream", "rill #\r", "\u{feff}rill\r\n", "rill\n\n ")
+  scenarios.run(main.main, autostart: false, files: [("mine.txt", contents)], () => {
+    first = start_game()
+    first.type_text("oxbow+\x11")
+    expect first.wait_for_exit(1s) == 0
+
+    second = start_game()
+    second.type_text("rill ")
+    expect shows(second, "North reads rill")
+    second.type_text("\x0eoxbow ")
+    expect shows(second, "North reads oxbow")
+  })
+}
+
+// What a file that's edited by hand, or damaged, might be made of.
+type Piece = word | capitals | comment | space | line_feed | carriage_return | mark | byte(u8)
+
+fn Piece.bytes(self) -> List<u8> {
+  match self {
+    :word => concat(["rill"])
+    :capitals => concat(["Weir"])
+    :comment => ['#']
+    :space => [' ']
+    :line_feed => ['\n']
+    :carriage_return => ['\r']
+    :mark => concat(["\u{feff}"])
+    :byte(byte) => [byte]
+  }
+}
+
+test "saving adds the word to any file, and nothing else" (pieces: List<Piece>)
+    with Fs, Disk, FileInfo, FileControl = FakeDisk.new() {
+  place = Place.named("mine.txt")
+  io.save("mine.txt", pieces.flat_map(piece => piece.bytes()))
+  before = load(place)
+  save(place, "oxbow")
+  save(place, "a")
+  expect load(place) == Parsed { ..before, words: before.words + ["oxbow", "a"] }
 }
 
 test "entries that aren't words are reported, and the rest still count" with scenarios {
