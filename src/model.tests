@@ -1,5 +1,6 @@
 // A slow, plain model of a sitting, written from SPEC.md and NOTES.md. It uses none of the game's
 // code, and works everything out again from the words that have been played.
+import random
 
 pub data Banks { north: List<Text> = [], south: List<Text> = [] }
 
@@ -14,7 +15,7 @@ pub fn Banks.overhang(self) -> Text {
 
 pub fn Banks.is_finished(self) -> Bool { @length() > 0 and @overhang().is_empty() }
 
-fn Banks.and_then(take self, word: Str) -> Banks {
+pub fn Banks.and_then(take self, word: Str) -> Banks {
   if @is_norths_turn() { @north.push(word) } else { @south.push(word) }
   self
 }
@@ -130,4 +131,19 @@ pub fn Model.message(self) -> Text {
 
   if @moves.is_empty() { return "North begins" }
   "{if banks.is_norths_turn() { "North" } else { "South" }} is behind by \"{overhang}\""
+}
+
+// Plays words of these sizes from a river of letters that doesn't repeat itself, so a row that has
+// slipped can't pass for one in its place. Only the last word may end level with the other bank.
+pub fn moves_of(sizes: [Int], finishes: Bool) -> List<Text> {
+  var moves = List<Text>(), letters = "", rng = random.new(sizes.size), behind = 0, ahead = 0
+  for size in sizes {
+    end = if behind + size == ahead { ahead + 1 } else { behind + size }
+    while letters.size < end { letters.push('a' + u8(rng.below(26))) }
+    moves.push(letters[behind..end])
+    (behind, ahead) = (min(end, ahead), max(end, ahead))
+  }
+
+  if finishes and moves.size >= 2 { moves.push(letters[behind..ahead]) }
+  moves
 }

@@ -9,6 +9,7 @@
 //            ╰─────╯
 import extra/tui { Frame, Style }
 import ./river { Bank, River }
+import ./rules
 
 pub const height = 7
 
@@ -59,6 +60,15 @@ pub fn draw(edit frame: Frame, river: River, draft: Str, drift: Int) {
 
 // Scrolls to the end of the river, but never so far that the cursor is lost.
 fn first_in_view(river: River, draft: Str, room: Int) -> Int {
+  spec typed_to = rules.length(river.north, river.south) + draft.size
+  spec sticks_out_to = rules.length(river.north, river.south) + river.overhang.size
+  claim 0 <= result <= typed_to
+  claim if room >= 1 { typed_to < result + room }
+
+  // The end of the overhang is in view too if there's room, and a short river is shown whole.
+  claim if sticks_out_to - typed_to < room { sticks_out_to < result + room }
+  claim if max(typed_to, sticks_out_to) + look_ahead <= room { result == 0 }
+
   cursor = river.length() + draft.size
   end = river.length() + max(draft.size, river.overhang.size)
   (end + look_ahead - room).clamp(0, cursor)

@@ -2,9 +2,11 @@
 import io
 import system { FakeDisk }
 import extra/term_ui as ui
+import extra/tui
 import ./app { App }
 import ./hints
 import ./model { Banks, Model }
+import ./picture_model
 import ./river { River }
 import ./view
 import ./words { Word }
@@ -106,7 +108,7 @@ fn Game.take_step(edit self, step: Step) {
   })
 
   expect_same_state(@app, @model)
-  expect_on_screen(frame.text().lines(), @model)
+  expect_on_screen(frame, @model)
 }
 
 fn banks_of(river: River) -> Banks {
@@ -125,13 +127,20 @@ fn expect_same_state(app: App, model: Model) {
   expect file == model.saved.map(word => "{word}\n").join("")
 }
 
+const picture_row = 2
 const message_row = 10
 
-fn expect_on_screen(rows: [Str], model: Model) {
+fn expect_on_screen(frame: tui.Frame, model: Model) {
+  rows = frame.text().lines()
   banks = model.banks()
   best = if model.best() is some(longest) { " · best {longest.length()}" } else { "" }
   expect rows[0].ends_with(" {banks.length().with_noun("letter", "letters")}{best}")
   expect rows[message_row].trim().first_bytes(model.message().size) == model.message()
+
+  // The view has a margin of one column on each side.
+  picture = rows[picture_row..picture_row + 7].map(row => row.trim_prefix(" "))
+  cursor = frame.cursor.map(((column, row)) => (column - 1, row - picture_row))
+  picture_model.expect_shown(picture, cursor, frame.columns - 2, banks, model.draft)
 }
 
 test "a sitting matches the model" (is_listed: [Bool; 14], steps: [Step; 30]) {
