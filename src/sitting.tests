@@ -102,13 +102,16 @@ fn Game.take_step(edit self, step: Step) {
 
   // The screen grows with the letters that the message quotes, so that it begins on one row.
   @session.resize((80 + @model.draft.size + @model.banks().overhang().size, 24))
-  @session.send_keys(keys, uses_alt: false)
-  frame = @session.render((edit provider) => with ui.View = edit provider {
-    view.show(edit @app, :named("mine.txt"))
-  })
-
+  frame = @press(keys)
   expect_same_state(@app, @model)
   expect_on_screen(frame, @model)
+}
+
+fn Game.press(edit self, keys: Str) -> tui.Frame {
+  @session.send_keys(keys, uses_alt: false)
+  @session.render((edit provider) => with ui.View = edit provider {
+    view.show(edit @app, :named("mine.txt"))
+  })
 }
 
 fn banks_of(river: River) -> Banks {
@@ -136,11 +139,15 @@ fn expect_on_screen(frame: tui.Frame, model: Model) {
   best = if model.best() is some(longest) { " · best {longest.length()}" } else { "" }
   expect rows[0].ends_with(" {banks.length().with_noun("letter", "letters")}{best}")
   expect rows[message_row].trim().first_bytes(model.message().size) == model.message()
+  expect_picture(frame, model)
+}
 
-  // The view has a margin of one column on each side.
+// The view has a margin of one column on each side.
+fn expect_picture(frame: tui.Frame, model: Model) {
+  rows = frame.text().lines()
   picture = rows[picture_row..picture_row + 7].map(row => row.trim_prefix(" "))
   cursor = frame.cursor.map(((column, row)) => (column - 1, row - picture_row))
-  picture_model.expect_shown(picture, cursor, frame.columns - 2, banks, model.draft)
+  picture_model.expect_shown(picture, cursor, frame.columns - 2, model.banks(), model.draft)
 }
 
 test "a sitting matches the model" (is_listed: [Bool; 14], steps: [Step; 30]) {
@@ -151,4 +158,53 @@ test "a sitting matches the model" (is_listed: [Bool; 14], steps: [Step; 30]) {
 
   var game = Game.new(listed)
   for step in steps { game.take_step(step) }
+}
+
+const reading_row = 13
+const title_width = 13  // with the margin
+
+fn words_after_title(row: Str) -> List<Text> {
+  row.replace("…", ".").pad_end(title_width)[title_width..].words().map(word => "{word}")
+}
+
+// Each bank's reading is whole, or is marked as cut and has its last words.
+fn expect_readings(frame: tui.Frame, banks: Banks) {
+  rows = frame.text().lines()[reading_row..frame.rows - 2]
+  south_row = rows.find_where(row => row.starts_with(" South")) else panic("South has no reading")
+  for (title, bank, shown) in [
+    ("North", banks.north, rows[..south_row]),
+    ("South", banks.south, rows[south_row..]),
+  ] {
+    seen = shown.flat_map(words_after_title)
+    if shown[0].starts_with(" {title} reads") {
+      expect seen == bank
+    } else {
+      expect shown[0].starts_with(" {title}     … ")
+      expect 0 < seen.size < bank.size and seen == bank.last_items(seen.size)
+    }
+  }
+}
+
+type WordSize = Int where 1 <= it <= 14
+type Columns = Int where 45 <= it <= 100  // Each word fits on a row of its reading.
+
+test "the picture and the readings follow a long river, as it's played and taken back" (
+  sizes: [WordSize; 90],
+  columns: Columns,
+) {
+  moves = model.moves_of(sizes.map(size => Int(size)), finishes: true)
+  var game = Game.new(words.parse(moves.join(" ")).words)
+  game.session.resize((columns, 24))
+  for batch in moves.chunks(13) {
+    keys = batch.join(" ") + " "
+    game.model.paste(keys)
+    frame = game.press("\x1b[200~{keys}\x1b[201~")
+    expect_picture(frame, game.model)
+    expect_readings(frame, game.model.banks())
+
+    game.model.erase()
+    expect_picture(game.press("\x7f"), game.model)
+    _ = game.model.type_char(' ')
+    expect game.press(" ").text() == frame.text()
+  }
 }
