@@ -4,12 +4,14 @@ import extra/tui
 import server/scenarios { HostProcess, becomes_true, power_loss, read_file, start_command }
 import ./main
 
+fn screen_of(game: HostProcess) -> Text {
+  var pane = tui.Pane.new(80, 24, 0)
+  _ = pane.push(game.terminal_output().bytes)
+  pane.frame(0).text()
+}
+
 fn shows(game: HostProcess, expected: Str) -> Bool {
-  becomes_true(2s, () => {
-    var pane = tui.Pane.new(80, 24, 0)
-    _ = pane.push(game.terminal_output().bytes)
-    pane.frame(0).text().contains(expected)
-  })
+  becomes_true(2s, () => screen_of(game).contains(expected))
 }
 
 fn start_game(arguments: Str = "--words mine.txt") -> HostProcess {
@@ -40,6 +42,28 @@ test "two games that add words at once keep both, and all that the file had" wit
     expect shows(first, "North reads oxbow") and shows(second, "North reads sluice")
     expect (read_file("mine.txt") else "").lines().sorted()
       == ["Rill # it's a stream", "oxbow", "sluice"]
+  })
+}
+
+// The simulation pauses each game for seconds, so one may give up waiting for the other's turn.
+test "however two saves overlap, the file gains just the words that were played" with scenarios {
+  scenarios.run(main.main, autostart: false, files: [("mine.txt", "rill")], () => {
+    games = [(start_game(), "oxbow"), (start_game(), "sluice")]
+    var expected: List<Str> = ["rill"]
+    simulate(only: [], () => {
+      for (game, word) in games { game.type_text("{word}+") }
+      for (game, word) in games {
+        (played, unsaved) = ("North reads {word}", "\"{word}\" couldn't be saved")
+        expect becomes_true(
+          60s,
+          () => [played, unsaved].any(text => screen_of(game).contains(text)),
+        )
+        if screen_of(game).contains(played) { expected.push(word) }
+      }
+    })
+
+    expect expected.size > 1
+    expect (read_file("mine.txt") else "").lines().sorted() == expected.sorted()
   })
 }
 
