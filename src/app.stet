@@ -68,7 +68,6 @@ pub fn App.paste(edit self, text: Str) {
   claim @sitting() == sitting.after_pasting((old self).sitting(), text.char_list(), @listed)
 
   for char in text.chars {
-    invariant identical(@listed, old @listed)
     invariant sitting.after_pasting(@sitting(), _rest.char_list(), @listed)
       == sitting.after_pasting((old self).sitting(), text.char_list(), @listed)
 

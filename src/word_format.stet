@@ -36,7 +36,8 @@ pub proof fn own_line_adds_just_its_word(contents: [u8], added: [u8], word: [u8]
   repair_stops_at_ascii(contents, added)
   repair_keeps_last_break(contents)
   text = contents.utf8_lossy().bytes
-  prove is_own_line(text, added, word)
+
+  // Neither byte-order mark can reach into the new line.
   mark_stops_at_line(text, added, word)
   mark_stops_at_line(unmarked(text), added, word)
   line_adds_word(unmarked(unmarked(text)), added, word)
@@ -49,27 +50,19 @@ pub proof fn lines_hold_the_words(text: Str) {
   all = text.bytes.line_list()
   if text.starts_with("\u{feff}") and text.size > 3 {
     rest = text.bytes[3..]
-    prove text.bytes.find_or_end('\n') == rest.find_or_end('\n') + 3
-    prove all[0].starts_with("\u{feff}")
     prove rest.line_list() == [all[0][3..]] + all[1..]
   }
-
-  prove text.lines() == unmarked(text).line_list()
 }
 
+// A character that's cut off at the end of the file can't swallow what's added.
 proof fn repair_stops_at_ascii(contents: [u8], added: [u8]) {
   require every byte in added { byte < 128 }
   decreases contents.size
   claim (contents + added).utf8_lossy().bytes == contents.utf8_lossy().bytes + added
 
-  utf8_ascii(added)
   if contents.size > 0 {
     utf8_lossy_step(contents)
-    utf8_lossy_step(contents + added)
     size = utf8_first_size(contents)
-    prove utf8_whole(contents + added, 0) == utf8_whole(contents, 0)
-    prove utf8_first_size(contents + added) == size
-    prove (contents + added)[size..] == contents[size..] + added
     repair_stops_at_ascii(contents[size..], added)
   }
 }
@@ -77,10 +70,7 @@ proof fn repair_stops_at_ascii(contents: [u8], added: [u8]) {
 proof fn repair_keeps_last_break(contents: [u8]) {
   claim if contents.last() == '\n' { contents.utf8_lossy().bytes.last() == '\n' }
 
-  if contents.last() == '\n' {
-    prove contents == contents[..contents.size - 1] + ['\n']
-    repair_stops_at_ascii(contents[..contents.size - 1], ['\n'])
-  }
+  if contents.last() == '\n' { repair_stops_at_ascii(contents[..contents.size - 1], ['\n']) }
 }
 
 proof fn mark_stops_at_line(text: [u8], added: [u8], word: [u8]) {
@@ -89,6 +79,7 @@ proof fn mark_stops_at_line(text: [u8], added: [u8], word: [u8]) {
   claim is_own_line(unmarked(text), added, word)
 }
 
+// The lines before the last are untouched, and the last keeps its words if it gains a line break.
 proof fn line_adds_word(text: [u8], added: [u8], word: [u8]) {
   require is_own_line(text, added, word)
   decreases text.size
@@ -98,14 +89,10 @@ proof fn line_adds_word(text: [u8], added: [u8], word: [u8]) {
   end = text.find_or_end('\n')
   if end < text.size {
     first_line(text[..end], text[end + 1..])
-    first_line(text[..end], text[end + 1..] + added)
-    prove text == text[..end] + ['\n'] + text[end + 1..]
-    prove text + added == text[..end] + ['\n'] + (text[end + 1..] + added)
     line_adds_word(text[end + 1..], added, word)
   } else if added[0] == '\n' {
     prove text + added == text + ['\n'] + (word + ['\n'])
     first_line(text, word + ['\n'])
-    prove on_lines(text) == on_line(text)
   }
 }
 
@@ -113,10 +100,8 @@ proof fn word_is_read(word: [u8]) {
   require is_word(word)
   claim on_lines(word + ['\n']) == [word]
 
-  prove word.cut('#').0 == word
   prove word.word_list() == [word]
   prove word.map(byte => byte.lower_ascii()) == word
-  prove on_line(word) == [word]
 
   first_line(word, [])
 }
@@ -126,29 +111,13 @@ proof fn first_line(line: [u8], rest: [u8]) {
   claim on_lines(line + ['\n'] + rest) == on_line(line) + on_lines(rest)
 
   whole = line + ['\n'] + rest
-  prove whole.find_or_end('\n') == line.size
-  prove whole[line.size + 1..] == rest
   if line.last() == '\r' {
+    // The CR becomes part of the line ending, but it was only blank space before.
     bare = line[..line.size - 1]
     prove line == bare + ['\r']
-    return_is_blank(bare)
     prove on_line(line) == on_line(bare)
     prove whole.line_list() == [bare] + rest.line_list()
   } else {
     prove whole.line_list() == [line] + rest.line_list()
-  }
-}
-
-proof fn return_is_blank(line: [u8]) {
-  decreases line.size
-  claim (line + ['\r']).word_list() == line.word_list()
-
-  start = line.word_start(0)
-  if start < line.size {
-    end = line.word_end(start + 1)
-    prove (line + ['\r']).word_start(0) == start
-    prove (line + ['\r']).word_end(start + 1) == end
-    prove (line + ['\r'])[end..] == line[end..] + ['\r']
-    return_is_blank(line[end..])
   }
 }
