@@ -45,11 +45,21 @@ You can edit the file, or paste a whole dictionary into it. Words are separated 
 For any word list and any moves:
 - Both banks spell the same letters as far as the shorter one reaches, share a word break only at the start and the finish, and never have the same reading.
 - A word is accepted exactly when it's listed and those rules would still hold. It goes on the bank that's behind, and a refused word leaves the river alone.
-- The game finds a dead end only when the river is unfinished and no listed word fits, and with nothing typed it always finds one then.
-- Taking back a word leaves the river just as it was before that word.
-- Adding a word puts it in the list and removes no other. `+` does that only after the save has succeeded.
+- The game finds a dead end exactly when the river is unfinished and no listed word fits, even while you're typing letters that match. Only letters that don't match, or a word that has just been refused, are reported ahead of it.
+- Taking back a word leaves the river just as it was before that word, and gives you the word to edit.
+- Typing, filling in, clearing and erasing a letter change what you've typed as they should, and leave the river alone. Playing it moves a word that's accepted to the river, and keeps one that's refused. A paste is the same as typing it, as far as its first refused word. Starting again empties the river and what you've typed.
+- The best river is the longest that you've finished, or the earlier of two that tie.
+- `+` only adds a word that fits and isn't listed, and only after its save has succeeded. The word is then played, and no word ever leaves the list.
+- Whatever bytes your file has, those that are saved in their place keep them all, and read back as the same words followed by the new one. A game's list is exactly the built-in words and those that it read from your file.
+- Scrolling chooses a stretch of the river that has the cursor's place in it, if there's room for one letter.
 
-The rest is only tested: the keys, drawing the river and its messages, the hints (against a model that tries every word), and reading and saving your file (with power cuts, a failing disk and two games at once). The built-in words have only been spot-checked, and not compared with a dictionary.
+The proofs stop at the keyboard, the screen and the disk. These are only tested:
+- **Which key does what, and the messages.** Generated keys are played against a model of the whole sitting, which checks the river, the draft, the best, the file and the screen after each step. That includes showing a dead end, whose message also gives way to a warning about your file.
+- **The picture and the two readings.** Every cell of the picture is compared with a model, on generated rivers that scroll, at widths from 9 to 140 columns. Colors aren't checked.
+- **That the disk keeps what was saved,** with power cuts, a failing disk and two games at once. So is reporting the entries that were skipped.
+- **The hints,** against a model that tries every word.
+
+The built-in words have only been spot-checked, and not compared with a dictionary.
 
 ## The code
 
@@ -57,6 +67,8 @@ The rest is only tested: the keys, drawing the river and its messages, the hints
 |-|-|
 | river.stet, rules.stet | The game, and the rules that it's proved against |
 | words.stet, own_words.stet | Word lists, and the player's file |
+| sitting.stet, word_format.stet | What typing and a word file have to mean, for the proofs |
 | built_in.stet, inflect.stet, words/ | The built-in stems, and their endings |
 | hints.stet | The search for where each word leads |
 | app.stet, view.stet, picture.stet, main.stet | The state, the keys and the screen |
+| model.tests, picture_model.tests | Plain models of a sitting and of the picture, for the tests |
