@@ -50,7 +50,7 @@ For any word list and any moves:
 - Typing, filling in, clearing and erasing a letter change what you've typed as they should, and leave the river alone. Playing it moves a word that's accepted to the river, and keeps one that's refused. A paste is the same as typing it, as far as its first refused word. Starting again empties the river and what you've typed.
 - The best river is the longest that you've finished, or the earlier of two that tie.
 - `+` only adds a word that fits and isn't listed, and only after its save has succeeded. The word is then played, and no word ever leaves the list.
-- Whatever bytes your file has, those that are saved in their place keep them all, and read back as the same words followed by the new one. A game's list is exactly the built-in words and those that it read from your file.
+- Whatever your file holds, its new contents keep all of that, and read back as the same words followed by the new one. A game starts with exactly the built-in words and those that it read from your file.
 - Scrolling chooses a stretch of the river that has the cursor's place in it, if there's room for one letter.
 
 The proofs stop at the keyboard, the screen and the disk. These are only tested:

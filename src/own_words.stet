@@ -44,6 +44,7 @@ pub fn save(place: Place, word: Word) {
 
   if place is :usual(folder) { io.make_folders(folder) }
   io.update(place.file(), wait: 2s, contents => {
+    claim (contents else []).is_prefix_of(result)
     claim word_format.in_file(result) == word_format.in_file(contents else []) + [word.bytes]
 
     with_word(contents else [], word)

@@ -1,5 +1,6 @@
 // Most of these tests run the whole game on a simulated machine.
 import system { FakeDisk }
+import tasks
 import extra/tui
 import server/scenarios { HostProcess, becomes_true, power_loss, read_file, start_command }
 import ./main
@@ -65,6 +66,14 @@ test "however two saves overlap, the file gains just the words that were played"
     expect expected.size > 1
     expect (read_file("mine.txt") else "").lines().sorted() == expected.sorted()
   })
+}
+
+test "three saves at once lose no word" with Fs, Disk, FileInfo, FileControl = FakeDisk.new() {
+  place = Place.named("mine.txt")
+  added: List<Word> = ["oxbow", "sluice", "weir"]
+  io.save("mine.txt", "rill")
+  simulate(only: [], () => { _ = tasks.map(added, word => save(place, word)) })
+  expect load(place).words.sorted() == ["oxbow", "rill", "sluice", "weir"]
 }
 
 test "whatever fails during a save, the file has the whole word or none of it" with scenarios {

@@ -58,6 +58,10 @@ fn add_word(edit app: App, place: own_words.Place) {
   // A word never seems to have been added unless it was saved.
   claim before App.add_and_play(_, added) { own_words.save(_, added) returned _ }
 
+  // Only a draft that fits and isn't listed is saved, and once it's saved it's always added.
+  claim before own_words.save(_, saved) { (old app).word_to_add() == some(saved) }
+  claim after own_words.save(_, saved) returned _ { App.add_and_play(_, saved) called }
+
   word = app.word_to_add() else return
   own_words.save(place, word) catch e {
     app.warning = "\"{word}\" couldn't be saved: {e}"
