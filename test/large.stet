@@ -1,4 +1,5 @@
-// Plays a river of 10,000 words in the built program, with a word file of 400,000.
+// Plays a river of 10,000 words in the built program, with a word file of 400,000. It's pasted
+// first with the hints hidden, and then with them shown.
 import io
 import random
 import ./game
@@ -18,11 +19,14 @@ fn main() {
   own_words = made_up_words(400_000)
   io.make_folders("data/spaces-have-moved")
   io.save(file, own_words)
+  long_paste = "\x1b[200~a an {"no on ".repeat(5000)}\x1b[201~"
   game.play([
     ("\t", "Flows on"),
-    ("\t\x1b[200~a an {"no on ".repeat(5000)}\x1b[201~", "10,001 letters"),
+    ("\t{long_paste}", "10,001 letters"),
     ("nice ice ", "end together: 10,005 letters"),
     ("\x0eoxbow+", "North reads oxbow"),
+    ("\x0e\t", "Flows on"),
+    (long_paste, "10,001 letters"),
   ])
   if io.read_text(file) != own_words + "oxbow\n" { panic("the word file is wrong") }
 }
