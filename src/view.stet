@@ -17,6 +17,9 @@ const how_to_play = """
 
 // This runs again after every key or timer, so the state only changes inside a handler.
 pub fn show(edit app: App, place: own_words.Place) {
+  // A search for hints can take seconds, so one is the most that a pass may do, whatever it plays.
+  claim hints.find.calls.size <= 1
+
   ui.column(height: :fill, gap: 1, padding: (1, 0), () => {
     heading(app)
     river_picture(app)
