@@ -17,7 +17,9 @@ pub type App {
   pub warning: Text? = none,
   // The longest river that has been finished.
   pub readonly best: River? = none,
-  // The hints for the river as it stands, or none while they're hidden.
+  pub readonly shows_hints: Bool = false,
+  // The hints for the river as it stands. There are none while they're hidden, or between a change
+  // to the river and `refresh_hints`.
   pub readonly hints: Frozen<List<Hint>>? = none,
 }
   // A refusal is never left over from another draft, river or list, where it could hide a dead end.
@@ -87,7 +89,7 @@ pub fn App.play_draft(edit self) {
 
   (@draft, @refusal, @warning) = ("", none, none)
   if @river.is_finished() and @river.length() > (@best?.length() else 0) { @best = @river }
-  @refresh_hints()
+  @hints = none
 }
 
 // The draft, if the only thing that stops it from being played is that it isn't listed.
@@ -133,7 +135,7 @@ pub fn App.erase(edit self) {
     @set_draft(@draft[..@draft.size - 1])
   } else if @river.take_back() is some(word) {
     @set_draft(word)
-    @refresh_hints()
+    @hints = none
   }
 }
 
@@ -157,20 +159,23 @@ pub fn App.start_again(edit self) {
 
   @set_draft("")
   @river = River.new()
-  @refresh_hints()
+  @hints = none
 }
 
 pub fn App.toggle_hints(edit self) {
+  claim @sitting() == (old self).sitting() and @shows_hints != old @shows_hints
+
+  @shows_hints = not @shows_hints
+  @hints = none
+}
+
+// Finds the hints if they're wanted and aren't known. The search is slow, so the actions leave it
+// until they're all done.
+pub fn App.refresh_hints(edit self) {
   claim @sitting() == (old self).sitting()
 
-  if @hints is none { @find_hints() } else { @hints = none }
+  if @shows_hints and @hints is none { @hints = Frozen.of(hints.find(@river, @listed)) }
 }
-
-fn App.refresh_hints(edit self) {
-  if @hints is not none { @find_hints() }
-}
-
-fn App.find_hints(edit self) { @hints = Frozen.of(hints.find(@river, @listed)) }
 
 fn App.set_draft(edit self, take letters: Text) {
   proved require letters.bytes.all(letter => letter is 'a'..='z')

@@ -15,7 +15,7 @@ const how_to_play = """
   To see it work, type: no not table able
   """
 
-// This runs again after every key or timer, so the state only changes inside a handler.
+// This runs again after every key or timer, so the state only changes if a handler has run.
 pub fn show(edit app: App, place: own_words.Place) {
   // A search for hints can take seconds, so one is the most that a pass may do, whatever it plays.
   claim hints.find.calls.size <= 1
@@ -35,6 +35,7 @@ pub fn show(edit app: App, place: own_words.Place) {
   })
 
   handle_keys(edit app, place)
+  app.refresh_hints()
 }
 
 fn handle_keys(edit app: App, place: own_words.Place) {
