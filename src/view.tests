@@ -36,6 +36,15 @@ test "words go to the bank that's behind, until both end together" {
     .contains(each("North reads no table", "South reads not able", "end together: 7 letters"))
 }
 
+test "Enter plays a word if it was typed while the game was starting, and so is a line feed" {
+  expect screen_after("no\nnot\n").contains("North is behind by \"t\"")
+}
+
+test "Backspace works on a terminal that sends Ctrl-H for it" {
+  app = app_after("no not \x08\x08")
+  expect app.river.south == [] and app.draft == "no"
+}
+
 test "a refused word stays in the draft, with the reason until it's changed" {
   expect screen_after("no nose ").contains("\"nose\" isn't in the word list")
   expect screen_after("no no ").contains("Both banks would read \"no\"")
