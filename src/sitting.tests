@@ -25,14 +25,31 @@ table Key | char: Char {
   accent  | 'é'
 }
 
+// Terminals differ in what they send for these keys.
+table Enter       | code: Str {
+  carriage_return | "\r"
+  line_feed       | "\n"
+  keypad          | "\x1bOM"
+}
+
+table Backspace | code: Str {
+  delete        | "\x7f"
+  ctrl_h        | "\x08"
+}
+
+table Right   | code: Str {
+  normal      | "\x1b[C"
+  application | "\x1bOC"
+}
+
 type Step =
   | press(Key)
   | play_fitting(u8)  // Clears the draft, and plays a listed word that fits.
   | play_on(u8)       // Does that six times, or until no word fits.
-  | enter
-  | backspace
+  | enter(Enter)
+  | backspace(Backspace)
   | escape
-  | right
+  | right(Right)
   | tab
   | plus(can_save: Bool)
   | ctrl_n
@@ -64,21 +81,21 @@ fn Game.take_step(edit self, step: Step) {
       for turn in 0..6 { @take_step(:play_fitting(choice >> turn)) }
       return
     }
-    :enter => {
+    :enter(key) => {
       _ = @model.type_char('\n')
-      "\r"
+      key.code
     }
-    :backspace => {
+    :backspace(key) => {
       @model.erase()
-      "\x7f"
+      key.code
     }
     :escape => {
       @model.retype("")
       "\x1b"
     }
-    :right => {
+    :right(key) => {
       @model.fill_in()
-      "\x1b[C"
+      key.code
     }
     :tab => {
       @model.shows_hints = not @model.shows_hints
