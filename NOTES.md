@@ -19,6 +19,7 @@
 - A dead end doesn't end the game, since a word can be taken back or added. A finish can be taken back too, and still counts toward the best.
 - A refused word stays where it was typed, to be corrected. Its reason is shown in place of a dead end's message until the draft changes. So are letters that don't match the overhang, and a save that failed. Letters that match never hide a dead end.
 - Capitals are read as small letters, and other characters are ignored. A paste is played as far as its first refused word.
+- Ctrl-H counts as Backspace and Ctrl-J as Enter, since those keys can arrive that way.
 - `+` only adds a word that fits. If the word can't be saved, the player is told, and it isn't added.
 - A missing word file counts as empty. One that can't be read stops the game from starting.
 - The best river is the longest that was finished in this sitting, or the earlier of two that tie. It isn't saved.

@@ -51,6 +51,8 @@ fn handle_keys(edit app: App, place: own_words.Place) {
     match event {
       :key(:char(char), :plain) => app.type_char(char)
       :paste(text) => app.paste(text)
+      :key(:char('j'), :ctrl) => app.play_draft()  // Enter, if it was typed before the game began
+      :key(:char('h'), :ctrl) => app.erase()       // Backspace, on some terminals
       else => return false
     }
 
