@@ -7,16 +7,31 @@ import extra/tui
 
 const patience = 60s
 
+// Which variable says where the usual word file is. It's set to "data".
+pub type Home = xdg | windows | plain
+
+// This keeps the game away from the words of whoever runs the test.
+fn Home.variables(self) -> List<exec.EnvVar> {
+  match self {
+    :xdg => [exec.EnvVar { name: "XDG_DATA_HOME", value: "data" }]
+    :windows => [exec.unset("XDG_DATA_HOME"), exec.EnvVar { name: "LOCALAPPDATA", value: "data" }]
+    :plain => [
+      exec.unset("XDG_DATA_HOME"),
+      exec.unset("LOCALAPPDATA"),
+      exec.EnvVar { name: "HOME", value: "data" },
+    ]
+  }
+}
+
 // Each step is some keys, and a text that the screen then has to show. Ctrl-Q follows the last.
-pub fn play(steps: [(Str, Str)]) {
+pub fn play(steps: [(Str, Str)], home: Home = :xdg) {
   program = settings.program("PROGRAM") else panic("PROGRAM isn't set")
   options = exec.Start {
     input: :terminal,
     output: :terminal,
     rows: 24,
     columns: 80,
-    // This keeps the game away from the words of whoever runs the test.
-    settings: [exec.EnvVar { name: "XDG_DATA_HOME", value: "data" }],
+    settings: home.variables(),
     input_permit: exec.any_input(),
   }
 

@@ -2,12 +2,51 @@
 // program is held to the limits in package.stet, which decide what links it may follow.
 import file_details
 import io
-import ./game
+import system
+import ./game { Home }
+
+// The names that lead to the usual word file, as README.md gives them.
+fn names_to_file(home: Home) -> List<Str> {
+  if home is :plain {
+    ["data", ".local", "share", "spaces-have-moved", "words.txt"]
+  } else {
+    ["data", "spaces-have-moved", "words.txt"]
+  }
+}
+
+fn path_of(names: [Str]) -> Path { system.any_path((["."] + names).join("/")) }
+
+// The name at `depth` is a link to "dotfiles", which has the rest of the way to the file.
+fn play_through_link(home: Home, depth: Int, has_file: Bool) {
+  Console.print("{home}, with a link at depth {depth} and {if has_file { "a" } else { "no" }} file")
+  names = names_to_file(home)
+  target = ["dotfiles"] + names[depth + 1..]
+  io.make_folders(path_of(names[..depth]))
+  io.make_folders(path_of(target[..target.size - 1]))
+  file_details.make_symlink(
+    system.any_path("../".repeat(depth) + "dotfiles"),
+    path_of(names[..=depth]),
+  )
+
+  before = if has_file { "rill\n" } else { "" }
+  if has_file { io.save(path_of(target), before) }
+  game.play(
+    [
+      ("rill ", if has_file { "North reads rill" } else { "isn't in the word list" }),
+      ("\x0eoxbow+", "North reads oxbow"),
+    ],
+    home,
+  )
+  if io.read_text(path_of(target)) != before + "oxbow\n" { panic("the linked file is wrong") }
+
+  io.remove_tree("data")
+  io.remove_tree("dotfiles")
+}
 
 fn main() {
-  io.save("dotfiles.txt", "rill\n")
-  io.make_folders("data/spaces-have-moved")
-  file_details.make_symlink("../../dotfiles.txt", "data/spaces-have-moved/words.txt")
-  game.play([("rill ", "North reads rill"), ("\x0eoxbow+", "North reads oxbow")])
-  if io.read_text("dotfiles.txt") != "rill\noxbow\n" { panic("the linked file is wrong") }
+  for home in Home.all {
+    for depth in 0..names_to_file(home).size {
+      for has_file in [true, false] { play_through_link(home, depth, has_file) }
+    }
+  }
 }
