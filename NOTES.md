@@ -21,5 +21,5 @@
 - Capitals are read as small letters, and other characters are ignored. A paste is played as far as its first refused word.
 - Ctrl-H counts as Backspace and Ctrl-J as Enter, since those keys can arrive that way.
 - `+` only adds a word that fits. If the word can't be saved, the player is told, and it isn't added.
-- A missing word file counts as empty. One that can't be read stops the game from starting.
+- A missing word file counts as empty. One that can't be read stops the game from starting. If it's a symbolic link, words are read and saved where the link leads.
 - The best river is the longest that was finished in this sitting, or the earlier of two that tie. It isn't saved.

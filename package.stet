@@ -1,5 +1,6 @@
 stet 55 sha384:26ddffcae810c9e652173bd82c143449b901fbec22662ef3d37be99e9c436ea6b13803723d2f2c6d0cbd96cded67af8a
 
 // All that this program may access. If its code needs more, stet check says what to add.
+// Each entry is the word file and not its folder, because a link can't lead out of a listed folder.
 limits src/main.stet
-  may edit $--words, $XDG_DATA_HOME/spaces-have-moved, $LOCALAPPDATA/spaces-have-moved, $HOME/.local/share/spaces-have-moved
+  may edit $--words, $XDG_DATA_HOME/spaces-have-moved/words.txt, $LOCALAPPDATA/spaces-have-moved/words.txt, $HOME/.local/share/spaces-have-moved/words.txt
