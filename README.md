@@ -38,26 +38,28 @@ The built-in list has about 16,700 everyday English words, written for this game
 
     tmp/main --words mine.txt
 
-You can edit the file, or paste a whole dictionary into it. Words are separated by spaces or line breaks, and `#` begins a comment. An entry with anything but the letters a to z is skipped, and the game says so. With 400,000 words, hints take a second or two for each move.
+You can edit the file, or paste a whole dictionary into it. Save it as UTF-8, with LF or CR LF line endings. Words are separated by spaces or line breaks, and `#` begins a comment. An entry with anything but the letters a to z is skipped, and the game says so. With 400,000 words, hints take two to four seconds for each move or paste.
 
 ## What's proved
 
 For any word list and any moves:
 - Both banks spell the same letters as far as the shorter one reaches, share a word break only at the start and the finish, and never have the same reading.
 - A word is accepted exactly when it's listed and those rules would still hold. It goes on the bank that's behind, and a refused word leaves the river alone.
-- The game finds a dead end exactly when the river is unfinished and no listed word fits, even while you're typing letters that match. Only letters that don't match, or a word that has just been refused, are reported ahead of it.
+- The game finds a dead end exactly when the river is unfinished and no listed word fits, even while you're typing letters that match. Letters that don't match, or a word that has just been refused, are reported ahead of it.
 - Taking back a word leaves the river just as it was before that word, and gives you the word to edit.
-- Typing, filling in, clearing and erasing a letter change what you've typed as they should, and leave the river alone. Playing it moves a word that's accepted to the river, and keeps one that's refused. A paste is the same as typing it, as far as its first refused word. Starting again empties the river and what you've typed.
+- Typing or erasing a letter, filling in and clearing leave the river alone. A word that's refused stays where you typed it. Starting again empties the river and what you've typed.
+- A paste types its letters and plays a word at each space, tab or line break, as far as its first refused word. Anything else in it is ignored, even `+`.
 - The best river is the longest that you've finished, or the earlier of two that tie.
 - `+` only adds a word that fits and isn't listed, and only after its save has succeeded. The word is then played, and no word ever leaves the list.
-- Whatever your file holds, its new contents keep all of that, and read back as the same words followed by the new one. A game starts with exactly the built-in words and those that it read from your file.
+- Adding a word keeps all that your file held, and the game reads it back as the same words followed by the new one. A game starts with exactly the built-in words and those that it read from your file.
+- A paste doesn't wait for new hints after each of its words.
 - Scrolling chooses a stretch of the river that has the cursor's place in it, if there's room for one letter.
 
 The proofs stop at the keyboard, the screen and the disk. These are only tested:
 - **Which key does what, and the messages.** Generated keys are played against a model of the whole sitting, which checks the river, the draft, the best, the file and the screen after each step. That includes showing a dead end, whose message also gives way to a warning about your file.
 - **The picture and the two readings.** Every cell of the picture is compared with a model, on generated rivers that scroll, at widths from 9 to 140 columns. Colors aren't checked.
-- **That the disk keeps what was saved,** with power cuts, a failing disk and two games at once. So is reporting the entries that were skipped.
-- **The hints,** against a model that tries every word.
+- **That the disk keeps what was saved,** with power cuts, a failing disk and two games at once. So are finding your file, even through a link, and reporting the entries that were skipped.
+- **The hints,** against a model that tries every word, and that those on the screen are for the river as it stands.
 
 The built-in words have only been spot-checked, and not compared with a dictionary.
 
