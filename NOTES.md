@@ -1,9 +1,6 @@
 # Notes
 
 ## Open questions
-- **May a word be shorter than the overhang?** The spec says that the letters sticking out "become the start of" the next word, but also that you type for "whichever bank is behind". Here a shorter word fits, and its bank plays again: under "notable", "no" leaves "table". Otherwise a dead end could be declared while a second reading still existed.
-- **May a word be used twice?** The spec declares a dead end only when no listed word fits, so yes. A player who finds a loop can therefore make a river of any length.
-- **Should a dead end stay on the screen beside a mistake?** Letters that don't match, a refused word or a failed save take its place until the draft changes. A player who types fast can miss it, and go on trying words. Showing both would take another row.
 - **Should Ctrl-N ask first, or be undoable?** It drops an unfinished river of any length at once, and Backspace doesn't bring it back.
 - **Should a word file in UTF-16, or with CR alone between lines, be read or refused?** It's taken as UTF-8 with LF or CR LF. In UTF-16, its entries are reported as skipped, but `+` still appends plain bytes, which an editor shows as junk. With CR alone, the first `#` hides every later word, with no warning.
 
@@ -18,6 +15,8 @@
 
 ## Other rules
 - North opens. South can't answer with the same word, so an opening word that only itself would match is a dead end.
+- A word may be shorter than the overhang, and its bank then plays again: under "notable", "no" leaves "table".
+- A word may be used twice, so a player who finds a loop can make a river of any length.
 - An overhang that some word fits isn't a dead end, even if no finish can be reached from it. Only the hints say that.
 - A dead end doesn't end the game, since a word can be taken back or added. A finish can be taken back too, and still counts toward the best.
 - A refused word stays where it was typed, to be corrected. Its reason is shown in place of a dead end's message until the draft changes. So are letters that don't match the overhang, and a save that failed. Letters that match never hide a dead end.
