@@ -2,7 +2,10 @@
 import system { FakeDisk }
 import tasks
 import extra/tui
-import server/scenarios { HostProcess, becomes_true, power_loss, read_file, start_command }
+import server/scenarios {
+  HostProcess, becomes_true, power_loss, read_file, read_file_bytes, run_command, start_command,
+  write_file,
+}
 import ./main
 
 fn screen_of(game: HostProcess) -> Text {
@@ -158,5 +161,54 @@ test "a word file that can't be read isn't taken for an empty one" with scenario
   scenarios.run(main.main, autostart: false, files: [("folder/file", "")], () => {
     game = start_command("--words folder", has_terminal: true)
     expect game.wait_for_exit(1s) == 1 and shows(game, "can't read your words")
+  })
+}
+
+// "internet" and "therapist", in either byte order, with or without a byte-order mark.
+fn each_utf16_file() -> List<u8> {
+  text = "{each("\u{feff}", "")}internet\r\ntherapist\r\n"
+  is_big_endian = each(false, true)
+  text.char_list().flat_map(char => {
+    unit = u16(Int(char))
+    concat([if is_big_endian { unit.be_bytes() } else { unit.le_bytes() }])
+  })
+}
+
+test "a word file in UTF-16 stops the game from starting, and is left alone" with scenarios {
+  contents = each_utf16_file()
+  scenarios.run(main.main, autostart: false, () => {
+    write_file("mine.txt", contents)
+    ended = run_command("--words mine.txt")
+    expect ended.exit_code == 1
+    expect ended.stderr.contains("mine.txt") and ended.stderr.contains("save it as UTF-8")
+    expect start_command("--words mine.txt", has_terminal: true).wait_for_exit(1s) == 1
+    expect read_file_bytes("mine.txt") == contents
+  })
+}
+
+test "+ leaves a file alone that has become UTF-16, and works once it's emptied" with scenarios {
+  contents = each_utf16_file()
+  scenarios.run(main.main, autostart: false, files: [("mine.txt", "")], () => {
+    game = start_game()
+    write_file("mine.txt", contents)
+    game.type_text("zorb+")
+    expect shows(game, "\"zorb\" couldn't be saved") and shows(game, "save it as UTF-8")
+    expect shows(game, "North ▸ z o r b")
+    expect read_file_bytes("mine.txt") == contents
+
+    write_file("mine.txt", "")
+    game.type_text("+")
+    expect shows(game, "North reads zorb")
+    expect read_file("mine.txt") == "zorb\n"
+  })
+}
+
+test "another byte that isn't UTF-8 only costs its entry" with scenarios {
+  scenarios.run(main.main, autostart: false, () => {
+    write_file("mine.txt", concat(["caf", [0xe9], "\ninternet\n"]))
+    game = start_game()
+    expect shows(game, "skipped on 1 line ") and shows(game, "starting at line 1.")
+    game.type_text("internet ")
+    expect shows(game, "North reads internet")
   })
 }
