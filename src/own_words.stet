@@ -26,8 +26,11 @@ pub fn load(place: Place) -> Parsed {
   claim before io.read(path, _) { path.display() == place.file().display() }
   claim if succeeds {
     (any io.read(_, _) returned contents {
-      words.spellings(result.words) == word_format.in_file(contents)
+      not word_format.is_refused(contents)
+        and words.spellings(result.words) == word_format.in_file(contents)
     }) or (io.read failed io.Error { reason: :missing, .. } and result.words.is_empty())
+  } else {
+    io.read failed _ or any io.read(_, _) returned contents { word_format.is_refused(contents) }
   }
 
   contents = io.read(place.file()) catch io.Error { reason: :missing, .. } { return Parsed {} }
@@ -44,8 +47,13 @@ pub fn save(place: Place, word: Word) {
 
   if place is :usual(folder) { io.make_folders(folder) }
   io.update(place.file(), wait: 2s, contents => {
-    claim (contents else []).is_prefix_of(result)
-    claim word_format.in_file(result) == word_format.in_file(contents else []) + [word.bytes]
+    // If this fails, `update` leaves the file as it was.
+    claim fails == word_format.is_refused(contents else [])
+    claim if succeeds {
+      (contents else []).is_prefix_of(result)
+        and not word_format.is_refused(result)
+        and word_format.in_file(result) == word_format.in_file(contents else []) + [word.bytes]
+    }
 
     with_word(contents else [], word)
   })

@@ -123,7 +123,16 @@ test "a word counts the next time, however the file ended" with scenarios {
 }
 
 // What a file that's edited by hand, or damaged, might be made of.
-type Piece = word | capitals | comment | space | line_feed | carriage_return | mark | byte(u8)
+type Piece =
+  | word
+  | capitals
+  | comment
+  | space
+  | line_feed
+  | carriage_return
+  | mark
+  | utf16_mark(is_big_endian: Bool)
+  | byte(u8)
 
 fn Piece.bytes(self) -> List<u8> {
   match self {
@@ -134,14 +143,23 @@ fn Piece.bytes(self) -> List<u8> {
     :line_feed => ['\n']
     :carriage_return => ['\r']
     :mark => concat(["\u{feff}"])
+    :utf16_mark(is_big_endian) => if is_big_endian { [0xfe, 0xff] } else { [0xff, 0xfe] }
     :byte(byte) => [byte]
   }
 }
 
-test "saving adds the word to any file, and nothing else" (pieces: List<Piece>)
+test "any file is refused and left alone, or gains just the saved words" (pieces: List<Piece>)
     with Fs, Disk, FileInfo, FileControl = FakeDisk.new() {
   place = Place.named("mine.txt")
-  io.save("mine.txt", pieces.flat_map(piece => piece.bytes()))
+  contents = pieces.flat_map(piece => piece.bytes())
+  io.save("mine.txt", contents)
+  if contents is [0xff, 0xfe, ..] | [0xfe, 0xff, ..] or contents.has(0) {
+    expect load(place) fails io.Error { reason: :not_utf8, .. }
+    expect save(place, "oxbow") fails io.Error { reason: :not_utf8, .. }
+    expect io.read("mine.txt") == contents
+    return
+  }
+
   before = load(place)
   save(place, "oxbow")
   save(place, "a")

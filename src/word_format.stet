@@ -1,6 +1,12 @@
 // Which words a word file holds, as README.md describes it, and why adding a line leaves them
 // alone. It's only for claims, and shares nothing with the code that reads or writes the file.
 
+// Such a file isn't a word file at all, and mustn't be read as one or added to.
+pub spec fn is_refused(contents: [u8]) -> Bool {
+  (contents.size >= 2 and (contents[0], contents[1]) is (0xff, 0xfe) | (0xfe, 0xff))
+    or any byte in contents { byte == 0 }
+}
+
 pub spec fn in_file(contents: [u8]) -> List<List<u8>> { in_text(contents.utf8_lossy()) }
 
 // A file that has been through two editors can begin with two byte-order marks.
