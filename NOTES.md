@@ -2,7 +2,7 @@
 
 ## Open questions
 - **Should Ctrl-N ask first, or be undoable?** It drops an unfinished river of any length at once, and Backspace doesn't bring it back.
-- **Should a word file in UTF-16, or with CR alone between lines, be read or refused?** It's taken as UTF-8 with LF or CR LF. In UTF-16, its entries are reported as skipped, but `+` still appends plain bytes, which an editor shows as junk. With CR alone, the first `#` hides every later word, with no warning.
+- **Should a word file with CR alone between lines be read or refused?** The first `#` hides every later word, with no warning.
 
 ## Rules that must always hold
 1. Both banks spell the same letters, as far as the shorter one reaches.
@@ -12,6 +12,7 @@
 5. I'm told of a dead end when no listed word fits, and only then.
 6. Taking a word back leaves the river just as it was before that word.
 7. A word that I add counts at once and the next time I play, and adding it loses no other word.
+8. A word file that's refused stays as it was, byte for byte.
 
 ## Other rules
 - North opens. South can't answer with the same word, so an opening word that only itself would match is a dead end.
@@ -24,4 +25,5 @@
 - Ctrl-H counts as Backspace and Ctrl-J as Enter, since those keys can arrive that way.
 - `+` only adds a word that fits. If the word can't be saved, the player is told, and it isn't added.
 - A missing word file counts as empty. One that can't be read stops the game from starting. If it's a symbolic link, words are read and saved where the link leads.
+- A word file that's refused stops the game from starting: it exits with 1, names the file and says to save it as UTF-8. If the file becomes so during play, `+` is a failed save with that reason. Other bytes that aren't UTF-8 only cost the entry that they're in.
 - The best river is the longest that was finished in this sitting, or the earlier of two that tie. It isn't saved.

@@ -71,7 +71,10 @@ fn load_app(place: Place) -> App {
 pub fn main() -> u8 {
   options = cli.read<Options>("spaces") catch e { return cli.report(e) }
   place = place_for(options) catch e { return io.report(2, "spaces: {e}") }
-  var app = load_app(place) catch e { return io.report(1, "spaces: can't read your words: {e}") }
+  var app = load_app(place) catch e {
+    return io.report(1, "spaces: can't read your words: {e}{own_words.advice(e)}")
+  }
+
   ending = run_on_screen(edit app, place) catch e {
     return io.report(1, "spaces: can't use the terminal: {e}")
   }

@@ -34,6 +34,7 @@ pub fn load(place: Place) -> Parsed {
   }
 
   contents = io.read(place.file()) catch io.Error { reason: :missing, .. } { return Parsed {} }
+  check_encoding(place, contents)
   words.parse(contents.utf8_lossy())
 }
 
@@ -55,8 +56,21 @@ pub fn save(place: Place, word: Word) {
         and word_format.in_file(result) == word_format.in_file(contents else []) + [word.bytes]
     }
 
+    check_encoding(place, contents else [])
     with_word(contents else [], word)
   })
+}
+
+// UTF-16 begins with a byte-order mark, or else shows by the zero byte in each plain letter.
+fn check_encoding(place: Place, contents: [u8]) {
+  if contents is [0xff, 0xfe, ..] | [0xfe, 0xff, ..] or contents.has(0) {
+    fail io.error(place.file(), :not_utf8)
+  }
+}
+
+// What the player can do about a load or a save that failed. It follows the failure's own words.
+pub fn advice(failure: io.Error) -> LogLine {
+  if failure.reason is :not_utf8 { ", so save it as UTF-8" } else { "" }
 }
 
 fn with_word(contents: [u8], word: Word) -> List<u8> {

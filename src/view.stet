@@ -70,7 +70,7 @@ fn add_word(edit app: App, place: own_words.Place) {
 
   word = app.word_to_add() else return
   own_words.save(place, word) catch e {
-    app.warning = "\"{word}\" couldn't be saved: {e}"
+    app.warning = "\"{word}\" couldn't be saved: {e}{own_words.advice(e)}"
     return
   }
 
