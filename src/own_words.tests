@@ -230,3 +230,24 @@ test "another byte that isn't UTF-8 only costs its entry" with scenarios {
     expect shows(game, "North reads internet")
   })
 }
+
+test "a comment ends with its line, and lines are counted, whatever ends them" with scenarios {
+  end = each("\r", "\r\n", "\n")
+  contents = "# mine{end}zorb{end}x1{end}quib{end}"
+  scenarios.run(main.main, autostart: false, files: [("mine.txt", contents)], () => {
+    first = start_game()
+    expect shows(first, "skipped on 1 line ") and shows(first, "starting at line 3.")
+    for word in ["zorb", "quib"] { expect_opens(first, word) }
+    first.type_text("\x0eblen+\x11")
+    expect first.wait_for_exit(1s) == 0
+
+    second = start_game()
+    expect shows(second, "skipped on 1 line ") and shows(second, "starting at line 3.")
+    for word in ["zorb", "quib", "blen"] { expect_opens(second, word) }
+  })
+}
+
+fn expect_opens(game: HostProcess, word: Str) {
+  game.type_text("\x0e{word} ")
+  expect shows(game, "North reads {word}")
+}
