@@ -16,7 +16,10 @@ spec fn unmarked(text: [u8]) -> [u8] {
   if text.starts_with("\u{feff}") { text[3..] } else { text }
 }
 
-spec fn on_lines(text: [u8]) -> List<List<u8>> { text.line_list().flat_map(on_line) }
+// A line ends at LF or CR. That puts an empty line inside a CR LF, but it holds no word.
+spec fn on_lines(text: [u8]) -> List<List<u8>> { text.parts('\n').flat_map(between_returns) }
+
+spec fn between_returns(text: [u8]) -> List<List<u8>> { text.parts('\r').flat_map(on_line) }
 
 pub spec fn on_line(line: [u8]) -> List<List<u8>> { among(line.cut('#').0.word_list()) }
 
@@ -88,17 +91,18 @@ proof fn mark_stops_at_line(text: [u8], added: [u8], word: [u8]) {
 // The lines before the last are untouched, and the last keeps its words if it gains a line break.
 proof fn line_adds_word(text: [u8], added: [u8], word: [u8]) {
   require is_own_line(text, added, word)
-  decreases text.size
   claim on_lines(text + added) == on_lines(text) + [word]
 
   word_is_read(word)
-  end = text.find_or_end('\n')
-  if end < text.size {
-    first_line(text[..end], text[end + 1..])
-    line_adds_word(text[end + 1..], added, word)
-  } else if added[0] == '\n' {
+  if added[0] == '\n' {
     prove text + added == text + ['\n'] + (word + ['\n'])
-    first_line(text, word + ['\n'])
+    lines_join(text, word + ['\n'])
+  } else if text.size > 0 {
+    unended = text[..text.size - 1]
+    prove text == unended + ['\n'] + []
+    prove text + added == unended + ['\n'] + (word + ['\n'])
+    lines_join(unended, [])
+    lines_join(unended, word + ['\n'])
   }
 }
 
@@ -108,22 +112,13 @@ proof fn word_is_read(word: [u8]) {
 
   prove word.word_list() == [word]
   prove word.map(byte => byte.lower_ascii()) == word
-
-  first_line(word, [])
+  parts_one(word, '\n')
+  parts_one(word, '\r')
+  lines_join(word, [])
 }
 
-proof fn first_line(line: [u8], rest: [u8]) {
-  require not line.has('\n')
-  claim on_lines(line + ['\n'] + rest) == on_line(line) + on_lines(rest)
+proof fn lines_join(first: [u8], rest: [u8]) {
+  claim on_lines(first + ['\n'] + rest) == on_lines(first) + on_lines(rest)
 
-  whole = line + ['\n'] + rest
-  if line.last() == '\r' {
-    // The CR becomes part of the line ending, but it was only blank space before.
-    bare = line[..line.size - 1]
-    prove line == bare + ['\r']
-    prove on_line(line) == on_line(bare)
-    prove whole.line_list() == [bare] + rest.line_list()
-  } else {
-    prove whole.line_list() == [line] + rest.line_list()
-  }
+  parts_join(first, '\n', rest)
 }
