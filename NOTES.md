@@ -2,7 +2,6 @@
 
 ## Open questions
 - **Should Ctrl-N ask first, or be undoable?** It drops an unfinished river of any length at once, and Backspace doesn't bring it back.
-- **Should a word file with CR alone between lines be read or refused?** The first `#` hides every later word, with no warning.
 
 ## Rules that must always hold
 1. Both banks spell the same letters, as far as the shorter one reaches.

@@ -38,7 +38,7 @@ The built-in list has about 16,700 everyday English words, written for this game
 
     tmp/main --words mine.txt
 
-You can edit the file, or paste a whole dictionary into it. Save it as UTF-8, with LF or CR LF line endings. A file that looks like UTF-16, because it begins with the bytes FF FE or FE FF or has a zero byte, is refused and left as it is. Words are separated by spaces or line breaks, and `#` begins a comment. An entry with anything but the letters a to z is skipped, and the game says so. With 400,000 words, hints take two to four seconds for each move or paste.
+You can edit the file, or paste a whole dictionary into it. Save it as UTF-8. A file that looks like UTF-16, because it begins with the bytes FF FE or FE FF or has a zero byte, is refused and left as it is. Words are separated by spaces or line breaks, and `#` begins a comment. A line ends at LF, CR LF or a lone CR, in any mix. An entry with anything but the letters a to z is skipped, and the game says so. With 400,000 words, hints take two to four seconds for each move or paste.
 
 ## What's proved
 

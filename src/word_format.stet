@@ -19,7 +19,7 @@ spec fn unmarked(text: [u8]) -> [u8] {
 // A line ends at LF or CR. That puts an empty line inside a CR LF, but it holds no word.
 spec fn on_lines(text: [u8]) -> List<List<u8>> { text.parts('\n').flat_map(between_returns) }
 
-spec fn between_returns(text: [u8]) -> List<List<u8>> { text.parts('\r').flat_map(on_line) }
+pub spec fn between_returns(text: [u8]) -> List<List<u8>> { text.parts('\r').flat_map(on_line) }
 
 pub spec fn on_line(line: [u8]) -> List<List<u8>> { among(line.cut('#').0.word_list()) }
 
@@ -54,12 +54,28 @@ pub proof fn own_line_adds_just_its_word(contents: [u8], added: [u8], word: [u8]
 
 // `lines` drops a byte-order mark too.
 pub proof fn lines_hold_the_words(text: Str) {
-  claim text.lines().flat_map(line => on_line(line)) == on_lines(unmarked(text))
+  claim text.lines().flat_map(line => between_returns(line)) == on_lines(unmarked(text))
 
+  endings_hold_no_words(unmarked(text))
   all = text.bytes.line_list()
   if text.starts_with("\u{feff}") and text.size > 3 {
     rest = text.bytes[3..]
     prove rest.line_list() == [all[0][3..]] + all[1..]
+  }
+}
+
+proof fn endings_hold_no_words(text: [u8]) {
+  decreases text.size
+  claim text.line_list().flat_map(between_returns) == on_lines(text)
+
+  end = text.find_or_end('\n')
+  if end < text.size {
+    endings_hold_no_words(text[end + 1..])
+    if end > 0 and text[end - 1] == '\r' {
+      prove text[..end] == text[..end - 1] + ['\r'] + []
+      parts_join(text[..end - 1], '\r', [])
+      prove between_returns(text[..end]) == between_returns(text[..end - 1])
+    }
   }
 }
 
@@ -112,6 +128,7 @@ proof fn word_is_read(word: [u8]) {
 
   prove word.word_list() == [word]
   prove word.map(byte => byte.lower_ascii()) == word
+
   parts_one(word, '\n')
   parts_one(word, '\r')
   lines_join(word, [])

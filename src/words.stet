@@ -15,8 +15,7 @@ pub fn parse(text: Str) -> Parsed {
   claim spellings(result.words) == word_format.in_text(text)
 
   var parsed = Parsed {}
-  lines = text.trim_prefix("\u{feff}").lines()
-  proof word_format.lines_hold_the_words(text.trim_prefix("\u{feff}"))
+  lines = lines_of(text)
   for index, line in lines {
     invariant spellings(parsed.words) == lines[..index].flat_map(done => word_format.on_line(done))
 
@@ -37,4 +36,21 @@ pub fn parse(text: Str) -> Parsed {
   }
 
   parsed
+}
+
+// A line ends at LF, CR LF or a lone CR, of which `lines` only knows the first two.
+fn lines_of(text: Str) -> List<Str> {
+  claim result.flat_map(line => word_format.on_line(line)) == word_format.in_text(text)
+
+  proof word_format.lines_hold_the_words(text.trim_prefix("\u{feff}"))
+  parts = text.trim_prefix("\u{feff}").lines()
+  var lines = List<Str>()
+  for index, part in parts {
+    invariant lines.flat_map(line => word_format.on_line(line))
+      == parts[..index].flat_map(done => word_format.between_returns(done))
+
+    lines.append(part.split('\r').list())
+  }
+
+  lines
 }
