@@ -1,7 +1,8 @@
 // A Session runs the view with no terminal.
 import io
 import system { FakeDisk }
-import ./words
+import ./built_in
+import ./words { WordList }
 
 with Fs, Disk, FileInfo, FileControl = FakeDisk.new()
 
@@ -10,8 +11,10 @@ const escape = "\x1b"
 const right = "\x1b[C"
 const ctrl_n = "\x0e"
 
-fn after(keys: Str, size: (Int, Int) = (80, 24)) -> (App, Text) {
-  var app = App.new(Set.of(words.parse("a able an at no not notable on ton tab table").words))
+const few_words = Set.of(words.parse("a able an at no not notable on ton tab table").words)
+
+fn after(keys: Str, size: (Int, Int) = (80, 24), listed: WordList = few_words) -> (App, Text) {
+  var app = App.new(listed)
   var session = ui.Session.new(size)
   session.send_keys(keys)
   frame = session.render((edit provider) => with ui.View = edit provider {
@@ -83,6 +86,37 @@ test "the best is the longest finished river, and outlasts a new start" {
   expect screen_after("a at ton on {ctrl_n}").contains("0 letters · best 4")
   expect screen_after("a at ton on {ctrl_n}no not table able ").contains("best 7")
   expect screen_after("no not table able {ctrl_n}a at ton on ").contains("4 letters · best 7")
+}
+
+const offer_to_bring_back = "Backspace brings the last one back"
+
+test "Backspace brings back a river and its letters, even after Ctrl-N twice" {
+  listed = built_in.list()
+  keys = "he heart artist is to{ctrl_n}{ctrl_n}"
+  (emptied, offer) = after(keys, listed: listed)
+  expect emptied.river == River.new() and emptied.draft == ""
+  expect offer.contains(offer_to_bring_back)
+
+  (restored, screen) = after("{keys}{backspace}", listed: listed)
+  expect screen.contains("North reads he artist\n") and screen.contains("South reads heart is\n")
+  expect restored.draft == "to"
+  expect after("{keys}{backspace}ne one ", listed: listed).1.contains("end together: 11 letters")
+}
+
+test "a finished river comes back after typing, but not after a word is played" {
+  keys = "no not table able {ctrl_n}x{backspace}{backspace}"
+  expect screen_after(keys).contains(each("end together: 7 letters", "best 7"))
+
+  (app, screen) = after("{keys}{ctrl_n}he {backspace.repeat(4)}", listed: built_in.list())
+  expect app.river == River.new() and app.draft == ""
+  expect screen.contains("best 7") and not screen.contains(offer_to_bring_back)
+}
+
+test "a refused word or a failed save doesn't forget the dropped river, but an added word does" {
+  expect app_after("no not {ctrl_n}x {backspace}{backspace}").river.south == ["not"]
+  expect app_after("no not {ctrl_n}x+{backspace.repeat(3)}").river == River.new()
+  Fs.free_bytes = 0
+  expect app_after("no not {ctrl_n}x+{backspace}{backspace}").river.south == ["not"]
 }
 
 test "a paste is played as far as its first refused word" {
