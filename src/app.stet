@@ -162,6 +162,17 @@ pub fn App.start_again(edit self) {
   @hints = none
 }
 
+// This is only here for its claim, that a slip onto Ctrl-N loses nothing.
+pub fn dropped_and_brought_back(take app: App) -> App {
+  claim if not (old app).river.north.is_empty() {
+    result.river == (old app).river and result.draft == (old app).draft
+  }
+
+  app.start_again()
+  app.erase()
+  app
+}
+
 pub fn App.toggle_hints(edit self) {
   claim @sitting() == (old self).sitting() and @shows_hints != old @shows_hints
 

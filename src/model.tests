@@ -38,6 +38,8 @@ pub data Model {
   listed: List<Text>,
   moves: List<Text> = [],
   draft: Text = "",
+  // The moves and the draft that Ctrl-N dropped.
+  dropped: (List<Text>, Text)? = none,
   is_refused: Bool = false,
   is_unsaved: Bool = false,
   shows_hints: Bool = false,
@@ -76,6 +78,7 @@ pub fn Model.type_char(edit self, char: Char) -> Bool {
   if @is_refused { return false }
 
   @moves.push(@draft)
+  @dropped = none
   @retype("")
   if @banks().is_finished() { @finishes.push(@banks()) }
   true
@@ -92,6 +95,9 @@ pub fn Model.erase(edit self) {
     @retype(@draft.first_bytes(@draft.size - 1))
   } else if @moves.pop() is some(word) {
     @retype(word)
+  } else if @dropped.take() is some((moves, draft)) {
+    @moves = moves
+    @retype(draft)
   }
 }
 
@@ -111,6 +117,7 @@ pub fn Model.add_word(edit self, can_save: Bool) {
 }
 
 pub fn Model.start_again(edit self) {
+  if not @moves.is_empty() { @dropped = (@moves, @draft) }
   @moves = []
   @retype("")
 }

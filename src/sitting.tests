@@ -48,6 +48,7 @@ type Step =
   | play_on(u8)       // Does that six times, or until no word fits.
   | enter(Enter)
   | backspace(Backspace)
+  | hold_backspace  // Presses it eight times.
   | escape
   | right(Right)
   | tab
@@ -88,6 +89,10 @@ fn Game.take_step(edit self, step: Step) {
     :backspace(key) => {
       @model.erase()
       key.code
+    }
+    :hold_backspace => {
+      for _ in 0..8 { @take_step(:backspace(:delete)) }
+      return
     }
     :escape => {
       @model.retype("")
@@ -157,6 +162,11 @@ fn expect_on_screen(frame: tui.Frame, model: Model) {
   expect rows[0].ends_with(" {banks.length().with_noun("letter", "letters")}{best}")
   expect rows[message_row].trim().first_bytes(model.message().size) == model.message()
   expect_picture(frame, model)
+
+  var erased = copy model
+  erased.erase()
+  expect rows[message_row].contains("Backspace brings the last one back")
+    == (erased.moves.size > model.moves.size)
 }
 
 // The view has a margin of one column on each side.
