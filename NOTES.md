@@ -1,7 +1,7 @@
 # Notes
 
 ## Open questions
-- **Should Ctrl-N ask first, or be undoable?** It drops an unfinished river of any length at once, and Backspace doesn't bring it back.
+None.
 
 ## Rules that must always hold
 1. Both banks spell the same letters, as far as the shorter one reaches.
@@ -12,6 +12,7 @@
 6. Taking a word back leaves the river just as it was before that word.
 7. A word that I add counts at once and the next time I play, and adding it loses no other word.
 8. A word file that's refused stays as it was, byte for byte.
+9. Undoing Ctrl-N gives me just the river and letters that I had, and its words can be taken back one by one as before.
 
 ## Other rules
 - North opens. South can't answer with the same word, so an opening word that only itself would match is a dead end.
@@ -20,6 +21,9 @@
 - An overhang that some word fits isn't a dead end, even if no finish can be reached from it. Only the hints say that.
 - A dead end doesn't end the game, since a word can be taken back or added. A finish can be taken back too, and still counts toward the best.
 - A refused word stays where it was typed, to be corrected. Its reason is shown in place of a dead end's message until the draft changes. So are letters that don't match the overhang, and a save that failed. Letters that match never hide a dead end.
+- Ctrl-N doesn't ask first. While the new river has no word and nothing is typed, Backspace brings back the dropped river, finished or not, with the letters that were typed under it, and the screen says so. A message that those letters were refused or couldn't be saved doesn't come back.
+- Playing a word in the new river forgets the dropped one, even if that word is taken back. Typing, a refused word or a failed save doesn't.
+- Ctrl-N on a river with no words only clears what's typed, so pressing it twice loses nothing.
 - Capitals are read as small letters, and other characters are ignored. A paste is played as far as its first refused word.
 - Ctrl-H counts as Backspace and Ctrl-J as Enter, since those keys can arrive that way.
 - `+` only adds a word that fits. If the word can't be saved, the player is told, and it isn't added.

@@ -23,11 +23,11 @@ Type `no not table able` for a first river, or `he heart artist is tone one` for
 |-|-|
 | Space or Enter | Plays the word |
 | → | Fills in the letters that stick out |
-| Backspace | Erases a letter, or takes back the last word |
+| Backspace | Erases a letter, takes back the last word, or undoes Ctrl-N |
 | Esc | Clears what you've typed |
 | Tab | Shows or hides hints |
 | + | Adds what you've typed to the word list, and plays it |
-| Ctrl-N | Starts a new river |
+| Ctrl-N | Starts a new river. The last one can be brought back until you play a word |
 | Ctrl-Q | Quits, and prints your longest river |
 
 Hints list the words that fit, and narrow as you type. A word either **finishes** the river, lets it **flow on** for as long as you like, means that it **ends soon**, or leaves a river that **can't end**.

@@ -5,6 +5,8 @@ import ./rules
 import ./sitting { Sitting }
 import ./words { Word, WordList }
 
+pub data Dropped { river: River, draft: Text }
+
 pub type App {
   // The interface copies an App for each event, so the list is shared.
   pub readonly listed: Frozen<WordList>,
@@ -15,6 +17,8 @@ pub type App {
   pub readonly refusal: Refusal? = none,
   // A problem with the player's word file. It's shown until the draft changes.
   pub warning: Text? = none,
+  // What the player had before starting again, until a word is played in the new river.
+  pub readonly dropped: Dropped? = none,
   // The longest river that has been finished.
   pub readonly best: River? = none,
   pub readonly shows_hints: Bool = false,
@@ -35,6 +39,19 @@ pub type App {
     @best == old @best or (@best == some(@river) and length_of(@best) > length_of(old @best))
   }
   claim every method except [add_and_play] { identical(@listed, old @listed) }
+  // A dropped river is kept for just as long as the new one has no word.
+  claim every method except [start_again] {
+    @dropped == if @river.north.is_empty() { old @dropped } else { none }
+  }
+  // Bringing it back can't lose a word, or break the rules above.
+  claim if @dropped is some(last) {
+    @river.north.is_empty()
+      and not last.river.north.is_empty()
+      and last.draft.bytes.all(letter => letter is 'a'..='z')
+      and if last.river.is_finished() {
+        last.draft.is_empty() and length_of(@best) >= length_of(last.river)
+      }
+  }
 
 spec fn length_of(river: River?) -> Int {
   if river is some(banks) { rules.length(banks.north, banks.south) } else { 0 }
@@ -87,7 +104,7 @@ pub fn App.play_draft(edit self) {
     return
   }
 
-  (@draft, @refusal, @warning) = ("", none, none)
+  (@draft, @refusal, @warning, @dropped) = ("", none, none, none)
   if @river.is_finished() and @river.length() > (@best?.length() else 0) { @best = @river }
   @hints = none
 }
@@ -117,7 +134,8 @@ pub fn App.add_and_play(edit self, word: Word) {
   @play_draft()
 }
 
-// Erases a letter. If there's none, the last word comes off the river to be edited.
+// Erases a letter. If there's none, the last word comes off the river to be edited. If there's no
+// word either, the dropped river comes back.
 pub fn App.erase(edit self) {
   spec before = (old self).sitting()
   claim if before.draft.size > 0 {
@@ -127,6 +145,8 @@ pub fn App.erase(edit self) {
     @refusal is none
       and Word.of(@draft) is some(word)
       and sitting.with_word(@sitting(), word) == before
+  } else if old @dropped is some(last) {
+    @river == last.river and @draft == last.draft and @refusal is none
   } else {
     @sitting() == before
   }
@@ -136,8 +156,14 @@ pub fn App.erase(edit self) {
   } else if @river.take_back() is some(word) {
     @set_draft(word)
     @hints = none
+  } else if @dropped.take() is some(last) {
+    @set_draft(last.draft)
+    @river = last.river
+    @hints = none
   }
 }
+
+pub fn App.would_erase_bring_back(self) -> Bool { @draft.is_empty() and @dropped is not none }
 
 // Types the rest of the overhang for the player.
 pub fn App.fill_in(edit self) {
@@ -154,11 +180,19 @@ pub fn App.clear_draft(edit self) {
   @set_draft("")
 }
 
+// A river with no words isn't kept, so starting again twice doesn't lose the one before it.
 pub fn App.start_again(edit self) {
   claim @sitting() == Sitting { north: [], south: [], draft: [] }
+  claim if (old @river).north.is_empty() {
+    @dropped == old @dropped
+  } else {
+    @dropped == Dropped { river: old @river, draft: old @draft }
+  }
 
+  draft = @draft
   @set_draft("")
-  @river = River.new()
+  if @river.north.is_empty() { return }
+  @dropped = Dropped { river: replace(edit @river, River.new()), draft }
   @hints = none
 }
 

@@ -158,6 +158,8 @@ fn status_line(app: App) {
   overhang = app.river.overhang
   letters = app.river.length().with_commas()
   match app.status() {
+    :opening if app.would_erase_bring_back() =>
+      ui.text("{bank} begins a new river. Backspace brings the last one back.")
     :opening => ui.text("{bank} begins. Type any word, and then Space or Enter.")
     :flowing => ui.text(
       "{bank} is behind by \"{overhang}\". Type a whole word that fits, or → to fill it in."
