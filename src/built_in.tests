@@ -15,3 +15,10 @@ test "it has no stray letters, and no regular forms of irregular words" {
   expect listed.count(word => word.size == 1) == 2
   for word in entries("swimmed childs gooder admited potatos") { expect not listed.has(word) }
 }
+
+test "a listed verb's everyday forms count, and their misspellings don't" {
+  listed = list()
+  forms = entries("rebuilt overheard undertook undertaken controlling abetted allotting")
+  expect forms.filter(form => not listed.has(form)) == []
+  for word in entries("rebuilded controling") { expect not listed.has(word) }
+}
