@@ -34,7 +34,7 @@ Hints list the words that fit, and narrow as you type. A word either **finishes*
 
 ## Your own words
 
-The built-in list has about 16,700 everyday English words, written for this game, so it will lack some of yours. Words that you add go in `~/.local/share/spaces-have-moved/words.txt`, or in that folder under `XDG_DATA_HOME` or `LOCALAPPDATA` if one is set. To use another file:
+The built-in list has about 16,900 everyday English words, written for this game, so it will lack some of yours. Words that you add go in `~/.local/share/spaces-have-moved/words.txt`, or in that folder under `XDG_DATA_HOME` or `LOCALAPPDATA` if one is set. To use another file:
 
     tmp/main --words mine.txt
 
