@@ -134,6 +134,26 @@ test "a reading that's too long for the screen shows its end" {
   expect screen.contains("South     … on on") and screen.contains("quit")
 }
 
+test "a screen of 20 or 21 rows has room for the hints and both readings" {
+  (_, screen) = after("he heart artist \t", (80, each(20, 21)), built_in.list())
+  wanted: List<Str> = [
+    "╭───┬───────────╮",
+    "North  │h e│a r t i s t│",
+    "H E A R T i s t",
+    "South ▸│h e a r t│i s t",
+    "╰─────────╯",
+    "South is behind by \"ist\"",
+    "North reads he artist",
+    "South reads heart",
+    "Finishes",
+    "Flows on",
+    "Ends soon",
+    "Can't end",
+    "ctrl+q quit",
+  ]
+  expect wanted.filter(text => not screen.contains(text)) == []
+}
+
 test "the game can be played on a screen of any size" {
   (app, _) = after("no not table able ", (each(0, 1, 8, 11, 40, 300), each(0, 1, 9, 100)))
   expect app.river.is_finished()
