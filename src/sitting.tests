@@ -195,8 +195,7 @@ fn words_after_title(row: Str) -> List<Text> {
 }
 
 // Each bank's reading is whole, or is marked as cut and has its last words.
-fn expect_readings(frame: tui.Frame, banks: Banks) {
-  rows = frame.text().lines()[reading_row..frame.rows - 2]
+fn expect_readings(rows: [Str], banks: Banks) {
   south_row = rows.find_where(row => row.starts_with(" South")) else panic("South has no reading")
   for (title, bank, shown) in [
     ("North", banks.north, rows[..south_row]),
@@ -227,11 +226,49 @@ test "the picture and the readings follow a long river, as it's played and taken
     game.model.paste(keys)
     frame = game.press("\x1b[200~{keys}\x1b[201~")
     expect_picture(frame, game.model)
-    expect_readings(frame, game.model.banks())
+    expect_readings(frame.text().lines()[reading_row..frame.rows - 2], game.model.banks())
 
     game.model.erase()
     expect_picture(game.press("\x7f"), game.model)
     _ = game.model.type_char(' ')
     expect game.press(" ").text() == frame.text()
+  }
+}
+
+type FullColumns = Int where 80 <= it <= 140
+type MoveCount = Int where 0 <= it <= 60
+
+fn Game.filled_rows(edit self, size: (Int, Int)) -> List<Text> {
+  @session.resize(size)
+  @press("").text().lines().filter(row => not row.is_blank()).map(row => "{row}")
+}
+
+// Only a reading may be shorter than it is on a screen with rows to spare.
+test "from 80 by 20 up, the screen has all of its parts" (
+  sizes: [WordSize; 60],
+  count: MoveCount,
+  columns: FullColumns,
+  shows_hints: Bool,
+  has_long_message: Bool,
+) {
+  moves = model.moves_of(sizes.map(size => Int(size)), finishes: true)
+  var game = Game.new(words.parse(moves.join(" ")).words)
+  _ = game.press("\x1b[200~{moves[..count].join(" ")} \x1b[201~")
+  if has_long_message { _ = game.press("\x1b[200~{"z".repeat(50)} \x1b[201~") }
+  if shows_hints { _ = game.press("\t") }
+
+  roomy = game.filled_rows((columns, 50))
+  start = roomy.find_where(row => row.starts_with(" North reads"))
+  below = if shows_hints { 5 } else { 1 }
+  for height in 20..=26 {
+    rows = game.filled_rows((columns, height))
+    if start is some(above) {
+      expect rows.first_items(above) == roomy[..above]
+      expect rows.last_items(below) == roomy.last_items(below)
+      expect rows.size >= above + 2 + below
+      expect_readings(rows[above..rows.size - below].map(row => row[..]), banks_of(game.app.river))
+    } else {
+      expect rows == roomy
+    }
   }
 }
