@@ -29,4 +29,5 @@ None.
 - `+` only adds a word that fits. If the word can't be saved, the player is told, and it isn't added.
 - A missing word file counts as empty. One that can't be read stops the game from starting. If it's a symbolic link, words are read and saved where the link leads.
 - A word file that's refused stops the game from starting: it exits with 1, names the file and says to save it as UTF-8. If the file becomes so during play, `+` is a failed save with that reason. Other bytes that aren't UTF-8 only cost the entry that they're in.
+- From 80 by 20 up, the screen shows the picture, the message, at least the latest line of each reading, the hints and the key help together. Below 22 rows, it leaves out the blank rows between them.
 - The best river is the longest that was finished in this sitting, or the earlier of two that tie. It isn't saved.

@@ -17,7 +17,7 @@ Type a whole word for whichever bank is behind. It has to match the letters that
     stet build
     tmp/main
 
-Type `no not table able` for a first river, or `he heart artist is tone one` for the one above, with Space after each word. It looks best at 80 by 24 or larger.
+Type `no not table able` for a first river, or `he heart artist is tone one` for the one above, with Space after each word. It all fits in 80 by 20, and looks best at 80 by 24 or larger.
 
 | Key | What it does |
 |-|-|

@@ -8,6 +8,7 @@ import ./picture
 import ./river { Bank, Refusal, River }
 
 const ripple_time = 500ms
+const message_height = 2
 
 const how_to_play = """
   Two countries read the same river of letters, but put the spaces in different places. Type a word for the bank that's behind. Letters that stick out begin the other bank's next word. The river ends as soon as both banks break together, so keep them apart for as long as you can.
@@ -20,10 +21,10 @@ pub fn show(edit app: App, place: own_words.Place) {
   // A search for hints can take seconds, so one is the most that a pass may do, whatever it plays.
   claim hints.find.calls.size <= 1
 
-  ui.column(height: :fill, gap: 1, padding: (1, 0), () => {
+  ui.with_size((_, rows) => ui.column(height: :fill, gap: gap_for(rows), padding: (1, 0), () => {
     heading(app)
     river_picture(app)
-    ui.column(height: :fixed(2), () => status_line(app))
+    ui.column(height: :fixed(message_height), () => status_line(app))
     if app.river.north.is_empty() and app.hints is none {
       ui.column(height: :fill, () => ui.text(how_to_play))
     } else {
@@ -32,10 +33,25 @@ pub fn show(edit app: App, place: own_words.Place) {
 
     if app.hints is some(found) and not found.is_empty() { hint_rows(found, app.draft) }
     ui.key_help()
-  })
+  }))
 
   handle_keys(edit app, place)
   app.refresh_hints()
+}
+
+// The screen's parts only have blank rows between them if they would all still fit. The hints count
+// even while they're hidden, so that the picture doesn't move as they come and go.
+fn gap_for(rows: Size) -> Size {
+  (heading_height, readings_height, help_height) = (1, Bank.all.size, 1)
+  parts = [
+    heading_height,
+    picture.height,
+    message_height,
+    readings_height,
+    Outlook.all.size,
+    help_height,
+  ]
+  if parts.sum() + parts.size - 1 <= rows { 1 } else { 0 }
 }
 
 fn handle_keys(edit app: App, place: own_words.Place) {
