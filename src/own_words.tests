@@ -251,3 +251,11 @@ fn expect_opens(game: HostProcess, word: Str) {
   game.type_text("\x0e{word} ")
   expect shows(game, "North reads {word}")
 }
+
+test "a failed save gives its reason, though the path is longer than the message" with scenarios {
+  scenarios.run(main.main, autostart: false, () => {
+    game = start_game("--words {"a".repeat(70)}/{"b".repeat(70)}/mine.txt")
+    game.type_text("zorb+")
+    expect shows(game, "\"zorb\" couldn't be saved") and shows(game, "no such file or folder")
+  })
+}
