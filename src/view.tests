@@ -13,12 +13,17 @@ const ctrl_n = "\x0e"
 
 const few_words = Set.of(words.parse("a able an at no not notable on ton tab table").words)
 
-fn after(keys: Str, size: (Int, Int) = (80, 24), listed: WordList = few_words) -> (App, Text) {
+fn after(
+  keys: Str,
+  size: (Int, Int) = (80, 24),
+  listed: WordList = few_words,
+  file: Str = "mine.txt",
+) -> (App, Text) {
   var app = App.new(listed)
   var session = ui.Session.new(size)
   session.send_keys(keys)
   frame = session.render((edit provider) => with ui.View = edit provider {
-    show(edit app, :named("mine.txt"))
+    show(edit app, :named(system.any_path(file)))
   })
 
   (app, frame.text())
@@ -175,6 +180,50 @@ test "a word that can't be saved isn't added, and the player is told" {
   (app, screen) = after("lemon+")
   expect screen.contains("\"lemon\" couldn't be saved")
   expect app.draft == "lemon" and not app.listed.has("lemon")
+}
+
+table Obstacle | reason: Str {
+  no_folder    | "no such file or folder"
+  folder       | "it's a folder"
+  full_disk    | "the disk is full"
+  utf16        | "it isn't UTF-8 text, so save it as UTF-8"
+}
+
+table NamePart   | text: Str {
+  letter         | "a"
+  spaced         | "a b"
+  wide           | "川"
+  line_feed      | "a\n"
+  line_separator | "\u{2028}"
+}
+
+type Repeats = Int where 1 <= it <= 80
+type Folders = List<(NamePart, Repeats)> where 1 <= it.size <= 12
+type WordSize = Int where 1 <= it <= 200
+type Columns = Int where 80 <= it <= 200
+
+test "a failed save shows its reason, however long the path and the word" (
+  obstacle: Obstacle,
+  folders: Folders,
+  word_size: WordSize,
+  columns: Columns,
+) {
+  folder = folders.map(((part, count)) => part.text.repeat(count)).join("/")
+  file = "{folder}/mine.txt"
+  if obstacle is not :no_folder { io.make_folders(system.any_path(folder)) }
+  match obstacle {
+    :no_folder => {}
+    :folder => io.make_folders(system.any_path(file))
+    :full_disk => Fs.free_bytes = 0
+    :utf16 => io.save(system.any_path(file), [0xff, 0xfe])
+  }
+
+  (_, screen) = after("{"z".repeat(word_size)}+", (columns, 24), file: file)
+  message = screen.words().list().join(" ")
+  expect message.contains("couldn't be saved") and message.contains(obstacle.reason)
+  if word_size <= 30 {
+    expect message.contains("\"{"z".repeat(word_size)}\" couldn't be saved")
+  }
 }
 
 test "Tab shows and hides the hints, and typing narrows them" {
