@@ -26,7 +26,7 @@ None.
 - Ctrl-N on a river with no words only clears what's typed, so pressing it twice loses nothing.
 - Capitals are read as small letters, and other characters are ignored. A paste is played as far as its first refused word.
 - Ctrl-H counts as Backspace and Ctrl-J as Enter, since those keys can arrive that way.
-- `+` only adds a word that fits. If the word can't be saved, the player is told, and it isn't added.
+- `+` only adds a word that fits. If the word can't be saved, the player is told, and it isn't added. At 80 columns or more the reason always shows. To make room, the path loses its start, and then a very long word its end.
 - A missing word file counts as empty. One that can't be read stops the game from starting. If it's a symbolic link, words are read and saved where the link leads.
 - A word file that's refused stops the game from starting: it exits with 1, names the file and says to save it as UTF-8. If the file becomes so during play, `+` is a failed save with that reason. Other bytes that aren't UTF-8 only cost the entry that they're in.
 - From 80 by 20 up, the screen shows the picture, the message, at least the latest line of each reading, the hints and the key help together. Below 22 rows, it leaves out the blank rows between them.

@@ -1,9 +1,14 @@
 // One sitting at the game, and what the player can do in it. It knows nothing about the screen.
+import io
 import ./hints { Hint }
 import ./river { Refusal, River }
 import ./rules
 import ./sitting { Sitting }
 import ./words { Word, WordList }
+
+pub type Warning =
+  | skipped(line_count: Int, first_line: Int)  // Some entries weren't words.
+  | unsaved(io.Error)                          // The draft couldn't be saved.
 
 pub data Dropped { river: River, draft: Text }
 
@@ -16,7 +21,7 @@ pub type App {
   // Why the draft was refused, until it's changed.
   pub readonly refusal: Refusal? = none,
   // A problem with the player's word file. It's shown until the draft changes.
-  pub warning: Text? = none,
+  pub warning: Warning? = none,
   // What the player had before starting again, until a word is played in the new river.
   pub readonly dropped: Dropped? = none,
   // The longest river that has been finished.

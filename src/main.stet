@@ -60,9 +60,7 @@ fn load_app(place: Place) -> App {
 
   var app = App.new(listed)
   if own.skipped_lines.first() is some(first) {
-    lines = own.skipped_lines.size.with_noun("line", "lines")
-    app.warning = "Words can only have the letters a to z, so entries were skipped on {lines} of "
-      + "your word file, starting at line {first}. Type a word to begin."
+    app.warning = :skipped(own.skipped_lines.size, first)
   }
 
   app

@@ -1,7 +1,10 @@
 // What the screen shows, and what each key does.
+import io
+import system
+import unicode
 import extra/term_ui as ui
 import extra/tui { Style }
-import ./app { App }
+import ./app { App, Warning }
 import ./hints { Hint, Outlook }
 import ./own_words
 import ./picture
@@ -86,7 +89,7 @@ fn add_word(edit app: App, place: own_words.Place) {
 
   word = app.word_to_add() else return
   own_words.save(place, word) catch e {
-    app.warning = "\"{word}\" couldn't be saved: {e}{own_words.advice(e)}"
+    app.warning = :unsaved(e)
     return
   }
 
@@ -168,7 +171,7 @@ fn as_many_as_fit(words: [Str], width: Int) -> Text {
 }
 
 fn status_line(app: App) {
-  if app.warning is some(warning) { return ui.text(warning, style: Style { color: :magenta }) }
+  if app.warning is some(warning) { return warning_line(warning, app.draft) }
 
   bank = app.river.behind.title
   overhang = app.river.overhang
@@ -200,4 +203,32 @@ fn explanation(app: App, reason: Refusal) -> Text {
     :same_reading => "Both banks would read \"{app.draft}\". Try a longer or a shorter word."
     :unlisted => "\"{app.draft}\" isn't in the word list. Press + to add it, or Esc to clear it."
   }
+}
+
+fn warning_line(warning: Warning, draft: Str) {
+  ui.column(style: Style { color: :magenta }, () => match warning {
+    :skipped(line_count, first_line) => ui.text(
+      "Words can only have the letters a to z, so entries were skipped on "
+        + "{line_count.with_noun("line", "lines")} of your word file, starting at line "
+        + "{first_line}. Type a word to begin."
+    )
+    :unsaved(failure) => ui.with_size(height: :fixed(message_height), (columns, _) => {
+      failed_save(draft, failure, columns)
+    })
+  })
+}
+
+// If it doesn't all fit, the reason gets a row of its own. The path is shortened before the word.
+fn failed_save(word: Str, failure: io.Error, columns: Size) {
+  advice = own_words.advice(failure)
+  whole = "\"{word}\" couldn't be saved: {failure}{advice}"
+  fits = tui.wrap([tui.Run { text: whole }], columns).size <= message_height
+  room = columns - "\"\" couldn't be saved: \"\":".size
+  if fits or room < 2 { return ui.text(whole) }  // Shortening needs a column for each ellipsis.
+
+  short_word = unicode.truncate(word, room - 1)
+  path = "{system.unquoted_line(failure.path)}"
+  short_path = unicode.truncate_start(path, room - short_word.char_count())
+  ui.label("\"{short_word}\" couldn't be saved: \"{short_path}\":")
+  ui.label("{failure.reason}{advice}")
 }

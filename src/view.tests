@@ -182,6 +182,11 @@ test "a word that can't be saved isn't added, and the player is told" {
   expect app.draft == "lemon" and not app.listed.has("lemon")
 }
 
+test "a failed save still names the word on a very narrow screen" {
+  Fs.free_bytes = 0
+  expect after("lemon+", (20, 24)).1.contains("\"lemon\" couldn't")
+}
+
 table Obstacle | reason: Str {
   no_folder    | "no such file or folder"
   folder       | "it's a folder"
