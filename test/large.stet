@@ -1,5 +1,5 @@
 // Plays a river of 10,000 words in the built program, with a word file of 400,000. It's pasted
-// first with the hints hidden, and then with them shown.
+// first with the hints hidden, and then with them shown, when it's dropped and brought back too.
 import io
 import random
 import ./game
@@ -27,6 +27,8 @@ fn main() {
     ("\x0eoxbow+", "North reads oxbow"),
     ("\x0e\t", "Flows on"),
     (long_paste, "10,001 letters"),
+    ("\x0e", "Backspace brings the last one back"),
+    ("\x7f", "10,001 letters"),
   ])
   if io.read_text(file) != own_words + "oxbow\n" { panic("the word file is wrong") }
 }
