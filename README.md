@@ -48,20 +48,23 @@ For any word list and any moves:
 - The game finds a dead end exactly when the river is unfinished and no listed word fits, even while you're typing letters that match. Letters that don't match, or a word that has just been refused, are reported ahead of it.
 - Taking back a word leaves the river just as it was before that word, and gives you the word to edit.
 - Typing or erasing a letter, filling in and clearing leave the river alone. A word that's refused stays where you typed it. Starting again empties the river and what you've typed.
+- Undoing a new start gives you just the river and the letters that you had. A dropped river is kept until a word is played in the new one, and no longer, however often you start again.
 - A paste types its letters and plays a word at each space, tab or line break, as far as its first refused word. Anything else in it is ignored, even `+`.
 - The best river is the longest that you've finished, or the earlier of two that tie.
 - `+` only adds a word that fits and isn't listed, and only after its save has succeeded. The word is then played, and no word ever leaves the list.
 - Adding a word keeps all that your file held, and the game reads it back as the same words followed by the new one. A game starts with exactly the built-in words and those that it read from your file.
+- A word file is refused for what it holds exactly when it begins with FF FE or FE FF, or has a zero byte. No word is read from such a file, a save makes no new contents for it, and adding a word never turns a file into one.
 - A paste doesn't wait for new hints after each of its words.
 - Scrolling chooses a stretch of the river that has the cursor's place in it, if there's room for one letter.
 
 The proofs stop at the keyboard, the screen and the disk. These are only tested:
-- **Which key does what, and the messages.** Generated keys are played against a model of the whole sitting, which checks the river, the draft, the best, the file and the screen after each step. That includes showing a dead end, whose message also gives way to a warning about your file.
+- **Which key does what, and the messages.** Generated keys are played against a model of the whole sitting, which checks the river, the draft, the best, the file and the screen after each step. That includes showing a dead end, whose message also gives way to a warning about your file, and the offer to bring a river back.
+- **That it all fits** from 80 by 20 up, and that a failed save shows its reason, on generated rivers, paths and widths.
 - **The picture and the two readings.** Every cell of the picture is compared with a model, on generated rivers that scroll, at widths from 9 to 140 columns. Colors aren't checked.
-- **That the disk keeps what was saved,** with power cuts, a failing disk and two games at once. So are finding your file, even through a link, and reporting the entries that were skipped.
+- **That the disk keeps what was saved,** with power cuts, a failing disk and two games at once. So are leaving a refused file as it was, finding your file, even through a link, and reporting the lines whose entries were skipped.
 - **The hints,** against a model that tries every word, and that those on the screen are for the river as it stands.
 
-The built-in words have only been spot-checked, and not compared with a dictionary.
+The verbs whose forms are written out by hand are tested against a table of their forms. The other built-in words have only been spot-checked, and none has been compared with a dictionary.
 
 ## The code
 
