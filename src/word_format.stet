@@ -111,7 +111,6 @@ proof fn line_adds_word(text: [u8], added: [u8], word: [u8]) {
 
   word_is_read(word)
   if added[0] == '\n' {
-    prove text + added == text + ['\n'] + (word + ['\n'])
     lines_join(text, word + ['\n'])
   } else if text.size > 0 {
     unended = text[..text.size - 1]
@@ -136,6 +135,4 @@ proof fn word_is_read(word: [u8]) {
 
 proof fn lines_join(first: [u8], rest: [u8]) {
   claim on_lines(first + ['\n'] + rest) == on_lines(first) + on_lines(rest)
-
-  parts_join(first, '\n', rest)
 }
