@@ -74,6 +74,6 @@ The verbs whose forms are written out by hand are tested against a table of thei
 | words.stet, own_words.stet | Word lists, and the player's file |
 | sitting.stet, word_format.stet | What typing and a word file have to mean, for the proofs |
 | built_in.stet, inflect.stet, words/ | The built-in stems, and their endings |
-| hints.stet | The search for where each word leads |
+| search.stet, hints.stet | The search for where each word leads, and the hints that it gives |
 | app.stet, view.stet, picture.stet, main.stet | The state, the keys and the screen |
 | model.tests, picture_model.tests | Plain models of a sitting and of the picture, for the tests |

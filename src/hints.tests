@@ -1,4 +1,5 @@
 import ./built_in
+import ./words { Word }
 
 fn outlooks(list: Str, moves: Str) -> List<(Text, Outlook)> {
   listed = Set.of(words.parse(list).words)
