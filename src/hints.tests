@@ -1,11 +1,11 @@
 import ./built_in
-import ./words { Word }
+import ./model { Banks }
 
-fn outlooks(list: Str, moves: Str) -> List<(Text, Outlook)> {
+fn outlooks(list: Str, moves: Str, goal: Word? = none) -> List<(Text, Outlook)> {
   listed = Set.of(words.parse(list).words)
   var river = River.new()
   for word in words.parse(moves).words { river.play(word, listed) }
-  find(river, listed).map(hint => (hint.word, hint.outlook))
+  find(river, listed, goal).map(hint => (hint.word, hint.outlook))
 }
 
 test "each word that fits has its outlook" {
@@ -21,6 +21,14 @@ test "a loop with no way out isn't open water" {
 
 test "an opening word can't be finished by itself" {
   expect outlooks("zebra", "") == [("zebra", :no_finish)]
+}
+
+test "the goal can end either bank, but doesn't count once its bank has played again" {
+  list = "a an no on nice ice next"
+  expect outlooks(list, "a an", each("nice", "ice"))
+    == [("nice", :shortest), ("no", :longer), ("next", :no_way)]
+  expect outlooks(list, "a an nice", each("nice", "ice")) == [("ice", :solves)]
+  expect outlooks(list, "a an nice", each("a", "an")) == [("ice", :no_way)]
 }
 
 test "following the first hint finishes a river on the built-in list" {
@@ -82,5 +90,26 @@ test "the hints match a model that tries every word" (codes: [u8; 5], moves: [u8
     expect find(river, listed).sorted_by(hint => hint.word[..]) == expected
     if expected.is_empty() { return }
     river.play(expected[Int(move) % expected.size].word, listed)
+  }
+}
+
+test "a crossing's hints match a model that tries every word" (
+  codes: [u8; 7],
+  goal_choice: u8,
+  moves: [u8; 5],
+) {
+  listed = Set.of(codes.map(small_word))
+  texts = listed.map(word => "{word}")
+  goal = listed.key_at(Int(goal_choice) % listed.size)
+  var river = River.new(), banks = Banks {}
+  for move in moves {
+    found = find(river, listed, goal)
+    rows =
+      crossing_rows.map(row => found.filter(hint => hint.outlook == row).map(hint => hint.word))
+    expect rows == banks.hint_rows(goal, texts).map(((_, row)) => row)
+    if found.is_empty() { return }
+    word = found[Int(move) % found.size].word
+    river.play(word, listed)
+    banks = banks.and_then(word)
   }
 }

@@ -29,6 +29,49 @@ pub fn Banks.fits(self, word: Str) -> Bool {
     and next.north != next.south
 }
 
+pub fn Banks.is_solved(self, goal: Str) -> Bool {
+  @is_finished() and (@north.last() == goal or @south.last() == goal)
+}
+
+// The fewest words that would solve it. It tries every word on real banks, and only skips those
+// that end just as some earlier ones did, with the same last words and the same overhang.
+pub fn Banks.words_to_solve(self, goal: Str, listed: [Text]) -> Int? {
+  var reached: List<Banks> = [self], seen = Set<Text>(), count = 0
+  while not reached.is_empty() {
+    if reached.any(banks => banks.is_solved(goal)) { return count }
+    for banks in replace(edit reached, []) {
+      for word in listed.filter(entry => banks.fits(entry)) {
+        next = banks.and_then(word)
+        ending = "{next.north.last_items(1)} {next.south.last_items(1)} {next.overhang()}"
+        if seen.add(ending) { reached.push(next) }
+      }
+    }
+
+    count += 1
+  }
+
+  none
+}
+
+// A crossing's four rows of hints, each with its title.
+pub fn Banks.hint_rows(self, goal: Str, listed: [Text]) -> List<(Text, List<Text>)> {
+  never_solved = Int.max_value()
+  ranked = listed
+    .filter(word => @fits(word))
+    .map(word => (@and_then(word).words_to_solve(goal, listed) else never_solved, word.size, word))
+  shortest = @words_to_solve(goal, listed)
+  var rows = Map<Text, List<Text>>()
+  for title in ["Solves", "Shortest", "Longer", "No way"] { rows[title] = [] }
+  for (left, _, word) in ranked.sorted() {
+    var title = "Longer"
+    if left == never_solved { title = "No way" } else if left + 1 == shortest { title = "Shortest" }
+    if left == 0 { title = "Solves" }
+    rows[title].push(word)
+  }
+
+  rows.into_list()
+}
+
 // How many letters come before the end of each word.
 pub fn breaks(bank: [Text]) -> List<Int> {
   List.filled_by(bank.size, index => bank[..index + 1].sum(word => word.size))

@@ -7,27 +7,43 @@ import ./words { Word, WordList }
 pub data Route { word: Word, words_to_finish: Int?, is_endless: Bool }
 
 // All that decides which words can come next. If the overhang is the whole of the first word, that
-// word can't answer it.
-data Position { overhang: Text, is_first_word: Bool = false }
+// word can't answer it. `has_goal` says that the goal is the last word of a bank that isn't behind.
+data Position { overhang: Text, is_first_word: Bool = false, has_goal: Bool }
+
+fn Position.of(river: River, goal: Word?) -> Position {
+  Position {
+    overhang: river.overhang,
+    is_first_word: river.south.is_empty() and not river.north.is_empty(),
+    has_goal: river.words_on(river.behind.opposite()).last() is some(word) and goal == word,
+  }
+}
+
+fn Position.after(self, word: Word, goal: Word?) -> Position {
+  Position {
+    overhang: overhang_after(@overhang, word),
+    is_first_word: @overhang.is_empty(),
+    has_goal: (word.size >= @overhang.size and goal == word)
+      or (word.size <= @overhang.size and @has_goal),
+  }
+}
 
 // The positions that can be reached, each known by its index. `sources` has, for each position,
 // where every move into it comes from.
 type Chart { positions: Set<Position>, sources: List<List<Int>> }
 
-// The index of the position at which the banks have ended together.
+// The index of the position at which the banks have ended together, with the goal if there is one.
 const finish = 0
 
-// Has a route for each listed word that fits, in alphabetical order.
-pub fn routes(river: River, listed: WordList) -> List<Route> {
+// Has a route for each listed word that fits, in alphabetical order. If there's a goal, a finish
+// only counts if that's the last word of a bank.
+pub fn routes(river: River, listed: WordList, goal: Word?) -> List<Route> {
   sorted = listed.keys().sorted()
   fitting = sorted.filter(word => river.refusal(word) is none)
-  var chart = Chart { positions: Set.of([Position { overhang: "" }]), sources: [[]] }
-  arrivals = fitting.map(word => chart.index_of(Position {
-    overhang: overhang_after(river.overhang, word),
-    is_first_word: river.north.is_empty(),
-  }))
-
-  chart.explore(sorted)
+  start = Position.of(river, goal)
+  end = Position { overhang: "", has_goal: goal is not none }
+  var chart = Chart { positions: Set.of([end]), sources: [[]] }
+  arrivals = fitting.map(word => chart.index_of(start.after(word, goal)))
+  chart.explore(sorted, goal)
 
   distances = chart.distances_to_finish()
   is_endless = chart.endless(distances)
@@ -36,6 +52,10 @@ pub fn routes(river: River, listed: WordList) -> List<Route> {
     words_to_finish: distances[arrivals[index]],
     is_endless: is_endless[arrivals[index]],
   })
+}
+
+pub fn fewest_words(routes: [Route]) -> Int? {
+  routes.filter_map(route => route.words_to_finish).min()
 }
 
 // Adds the position if it's new.
@@ -47,18 +67,25 @@ fn Chart.index_of(edit self, take position: Position) -> Int {
 }
 
 // Follows every move from every position, including those that it comes across.
-fn Chart.explore(edit self, sorted: [Word]) {
+fn Chart.explore(edit self, sorted: [Word], goal: Word?) {
   var index = finish + 1
   while index < @positions.size {
     position = copy @positions.key_at(index)
-    for word in agreeing_words(sorted, position.overhang) {
-      if position.is_first_word and word == position.overhang { continue }
-      next = @index_of(Position { overhang: overhang_after(position.overhang, word) })
+    for word in position.moves(sorted) {
+      next = @index_of(position.after(word, goal))
       @sources[next].push(index)
     }
 
     index += 1
   }
+}
+
+// The words that fit. An empty overhang is a finish here, since the search starts after a word.
+fn Position.moves(self, sorted: [Word]) -> List<Word> {
+  if @overhang.is_empty() { return [] }
+  var moves = agreeing_words(sorted, @overhang)
+  if @is_first_word { moves.retain(word => word != @overhang) }
+  moves
 }
 
 // The words that the overhang starts with, and those that start with it.

@@ -51,7 +51,7 @@ fn gap_for(rows: Size) -> Size {
     picture.height,
     message_height,
     readings_height,
-    Outlook.all.size,
+    hints.row_count,
     help_height,
   ]
   if parts.sum() + parts.size - 1 <= rows { 1 } else { 0 }
@@ -137,13 +137,17 @@ table outlook_label(outlook: Outlook) -> (Str, Style) {
   :open_water => ("Flows on", Style { color: :cyan })
   :narrows    => ("Ends soon", Style {})
   :no_finish  => ("Can't end", Style { dim: true })
+  :solves     => ("Solves", Style { color: :cyan, bold: true })
+  :shortest   => ("Shortest", Style { color: :cyan })
+  :longer     => ("Longer", Style {})
+  :no_way     => ("No way", Style { dim: true })
 }
 
 // Shows a row for each outlook, with the words that begin with the draft.
 fn hint_rows(found: [Hint], draft: Str) {
   title_width = 12
-  ui.with_size(height: :fixed(Outlook.all.size), (columns, _) => {
-    for outlook in Outlook.all {
+  ui.with_size(height: :fixed(hints.row_count), (columns, _) => {
+    for outlook in hints.ordinary_rows {
       (title, style) = outlook_label(outlook)
       var matching = List<Str>()
       for hint in found {
