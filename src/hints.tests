@@ -1,5 +1,5 @@
 import ./built_in
-import ./model { Banks }
+import ./model { Banks, small_word }
 
 fn outlooks(list: Str, moves: Str, goal: Word? = none) -> List<(Text, Outlook)> {
   listed = Set.of(words.parse(list).words)
@@ -73,11 +73,6 @@ fn model_hint(next: River, word: Word, listed: WordList) -> Hint {
   if shortest == 0 { outlook = :finishes }
   if lengths.any(length => length > positions) { outlook = :open_water }
   Hint { word, outlook, words_to_finish: shortest }
-}
-
-// Words of a and b, with up to four letters, overlap often.
-fn small_word(code: u8) -> Word {
-  (Int(code) % 30 + 2).to_radix(2, 0)[1..].replace("0", "a").replace("1", "b")
 }
 
 test "the hints match a model that tries every word" (codes: [u8; 5], moves: [u8; 3]) {

@@ -1,6 +1,7 @@
 // A slow, plain model of a sitting, written from SPEC.md and NOTES.md. It uses none of the game's
 // code, and works everything out again from the words that have been played.
 import random
+import ./words { Word }
 
 pub data Banks { north: List<Text> = [], south: List<Text> = [] }
 
@@ -196,4 +197,9 @@ pub fn moves_of(sizes: [Int], finishes: Bool) -> List<Text> {
 
   if finishes and moves.size >= 2 { moves.push(letters[behind..ahead]) }
   moves
+}
+
+// Words of a and b, with up to four letters, overlap often.
+pub fn small_word(code: u8) -> Word {
+  (Int(code) % 30 + 2).to_radix(2, 0)[1..].replace("0", "a").replace("1", "b")
 }

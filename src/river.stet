@@ -37,6 +37,12 @@ pub fn River.new() -> River {
   River {}
 }
 
+pub fn River.opened_with(first: Word) -> River {
+  claim result.north == [first] and result.south.is_empty()
+
+  River { north: [first], behind: :south, overhang: first }
+}
+
 pub fn River.words_on(self, bank: Bank) -> [Word] {
   if bank is :north { @north } else { @south }
 }

@@ -1,0 +1,44 @@
+// A puzzle: from a first word, finish the river with a goal as the last word of either bank.
+import ./river { River }
+import ./search
+import ./words { Word, WordList }
+
+pub type Crossing {
+  pub readonly first: Word,
+  pub readonly goal: Word,
+  // The fewest words that can solve it, not counting the first.
+  pub readonly par: Int,
+}
+
+pub type Problem = unlisted(Text) | no_solution(first: Word, goal: Word)
+
+pub Problem is Shown {
+  fn text(self) -> LogLine {
+    match self {
+      :unlisted(word) => "{word} isn't in the word list"
+      :no_solution(first, goal) => "there's no solution from {first} to {goal}"
+    }
+  }
+}
+
+// The crossing that the player asked for, in letters of either case.
+pub fn Crossing.named(from: Str, to: Str, listed: WordList) -> Crossing {
+  first = listed_word(from, listed)
+  goal = listed_word(to, listed)
+  Crossing.between(first, goal, listed) else fail Problem.no_solution(first, goal)
+}
+
+fn listed_word(text: Str, listed: WordList) -> Word {
+  if Word.of(text.lower_ascii()) is some(word) and listed.has(word) { return word }
+  fail Problem.unlisted(text)
+}
+
+// There's none if it can't be solved.
+pub fn Crossing.between(first: Word, goal: Word, listed: WordList) -> Crossing? {
+  after_next = try search.fewest_words(search.routes(River.opened_with(first), listed, goal))
+  Crossing { first, goal, par: 1 + after_next }
+}
+
+pub fn Crossing.is_solved_by(self, river: River) -> Bool {
+  river.is_finished() and (river.north.last() == @goal or river.south.last() == @goal)
+}
