@@ -1,5 +1,6 @@
 // One sitting at the game, and what the player can do in it. It knows nothing about the screen.
 import io
+import ./crossing { Crossing }
 import ./hints { Hint }
 import ./river { Refusal, River }
 import ./rules
@@ -10,12 +11,14 @@ pub type Warning =
   | skipped(line_count: Int, first_line: Int)  // Some entries weren't words.
   | unsaved(io.Error)                          // The draft couldn't be saved.
 
-pub data Dropped { river: River, draft: Text }
+pub data Dropped { river: River, draft: Text, crossing: Crossing? }
 
 pub type App {
   // The interface copies an App for each event, so the list is shared.
   pub readonly listed: Frozen<WordList>,
   pub readonly river: River = River.new(),
+  // The puzzle that the river is for, unless it's an ordinary one.
+  pub readonly crossing: Crossing? = none,
   // The letters that have been typed but not yet played.
   pub readonly draft: Text = "",
   // Why the draft was refused, until it's changed.
@@ -45,7 +48,7 @@ pub type App {
   }
   claim every method except [add_and_play] { identical(@listed, old @listed) }
   // A dropped river is kept for just as long as the new one has no word.
-  claim every method except [start_again] {
+  claim every method except [start_again, start_crossing, begin] {
     @dropped == if @river.north.is_empty() { old @dropped } else { none }
   }
   // Bringing it back can't lose a word, or break the rules above.
@@ -136,34 +139,43 @@ pub fn App.add_and_play(edit self, word: Word) {
 
   @set_draft(word)
   _ = @listed.edit_value((edit listed) => listed.add(word))
+  if @crossing is some(known) {
+    @crossing = Crossing.between(known.first, known.goal, @listed)
+      else panic("another word can't spoil a solution")
+  }
+
   @play_draft()
 }
 
 // Erases a letter. If there's none, the last word comes off the river to be edited. If there's no
-// word either, the dropped river comes back.
+// word either, the dropped river comes back. A crossing's first word stays.
 pub fn App.erase(edit self) {
   spec before = (old self).sitting()
   claim if before.draft.size > 0 {
     @sitting() == sitting.with_draft(before, before.draft[..before.draft.size - 1])
-  } else if before.north.size > 0 {
+  } else if (old self).word_count() > 0 {
     // Playing the draft would bring the river back.
     @refusal is none
       and Word.of(@draft) is some(word)
       and sitting.with_word(@sitting(), word) == before
   } else if old @dropped is some(last) {
-    @river == last.river and @draft == last.draft and @refusal is none
+    @river == last.river
+      and @draft == last.draft
+      and @crossing == last.crossing
+      and @refusal is none
   } else {
     @sitting() == before
   }
 
   if not @draft.is_empty() {
     @set_draft(@draft[..@draft.size - 1])
-  } else if @river.take_back() is some(word) {
+  } else if @word_count() > 0 and @river.take_back() is some(word) {
     @set_draft(word)
     @hints = none
   } else if @dropped.take() is some(last) {
     @set_draft(last.draft)
     @river = last.river
+    @crossing = last.crossing
     @hints = none
   }
 }
@@ -187,24 +199,42 @@ pub fn App.clear_draft(edit self) {
 
 // A river with no words isn't kept, so starting again twice doesn't lose the one before it.
 pub fn App.start_again(edit self) {
-  claim @sitting() == Sitting { north: [], south: [], draft: [] }
+  claim @sitting() == Sitting { north: [], south: [], draft: [] } and @crossing is none
   claim if (old @river).north.is_empty() {
     @dropped == old @dropped
   } else {
-    @dropped == Dropped { river: old @river, draft: old @draft }
+    @dropped == Dropped { river: old @river, draft: old @draft, crossing: old @crossing }
   }
 
   draft = @draft
   @set_draft("")
   if @river.north.is_empty() { return }
-  @dropped = Dropped { river: replace(edit @river, River.new()), draft }
+  @dropped = Dropped { river: replace(edit @river, River.new()), draft, crossing: @crossing.take() }
   @hints = none
+}
+
+// A warning about the word file stays, since the player hasn't seen it yet.
+pub fn App.start_crossing(edit self, from: Str, to: Str) {
+  @begin(Crossing.named(from, to, @listed))
+}
+
+fn App.begin(edit self, take crossing: Crossing) {
+  @river = River.opened_with(crossing.first)
+  @crossing = crossing
+  (@draft, @refusal, @dropped, @hints) = ("", none, none, none)
+}
+
+// How many of the river's words the player has played.
+pub fn App.word_count(self) -> Int {
+  @river.north.size + @river.south.size - if @crossing is none { 0 } else { 1 }
 }
 
 // This is only here for its claim, that a slip onto Ctrl-N loses nothing.
 pub fn dropped_and_brought_back(take app: App) -> App {
   claim if not (old app).river.north.is_empty() {
-    result.river == (old app).river and result.draft == (old app).draft
+    result.river == (old app).river
+      and result.draft == (old app).draft
+      and result.crossing == (old app).crossing
   }
 
   app.start_again()
@@ -224,7 +254,9 @@ pub fn App.toggle_hints(edit self) {
 pub fn App.refresh_hints(edit self) {
   claim @sitting() == (old self).sitting()
 
-  if @shows_hints and @hints is none { @hints = Frozen.of(hints.find(@river, @listed)) }
+  if @shows_hints and @hints is none {
+    @hints = Frozen.of(hints.find(@river, @listed, @crossing?.goal))
+  }
 }
 
 fn App.set_draft(edit self, take letters: Text) {
@@ -237,7 +269,9 @@ fn App.set_draft(edit self, take letters: Text) {
 }
 
 // What the player most needs to be told.
-pub type Status = refused(Refusal) | dead_end | finished | opening | flowing
+pub type Status = refused(Refusal) | dead_end | finished(Finish) | opening | flowing
+
+pub type Finish = ordinary | solved(over_par: Int) | missed
 
 pub fn App.status(self) -> Status {
   // A dead end is never made up, and only a mistake in the draft is reported ahead of one.
@@ -246,11 +280,16 @@ pub fn App.status(self) -> Status {
   claim (result is :dead_end)
     == (rules.is_dead_end(@river.north, @river.south, @listed) and not is_mistaken)
   claim (result is :refused(_)) == is_mistaken
-  claim (result is :finished) == rules.end_together(@river.north, @river.south)
+  claim (result is :finished(_)) == rules.end_together(@river.north, @river.south)
 
   if @refusal is some(reason) { return :refused(reason) }
   if not @river.agrees_with(@draft) { return :refused(:other_letters) }
   if @river.is_dead_end(@listed) { return :dead_end }
-  if @river.is_finished() { return :finished }
+  if @river.is_finished() { return :finished(@finish()) }
   if @river.north.is_empty() { :opening } else { :flowing }
+}
+
+fn App.finish(self) -> Finish {
+  puzzle = @crossing else return :ordinary
+  if puzzle.is_solved_by(@river) { :solved(@word_count() - puzzle.par) } else { :missed }
 }

@@ -4,7 +4,8 @@ import system
 import unicode
 import extra/term_ui as ui
 import extra/tui { Style }
-import ./app { App, Warning }
+import ./app { App, Finish, Warning }
+import ./crossing { Crossing }
 import ./hints { Hint, Outlook }
 import ./own_words
 import ./picture
@@ -19,32 +20,51 @@ const how_to_play = """
   To see it work, type: no not table able
   """
 
+const how_to_solve = "To solve it, finish the river with the goal as the last word of either bank."
+
 // This runs again after every key or timer, so the state only changes if a handler has run.
 pub fn show(edit app: App, place: own_words.Place) {
   // A search for hints can take seconds, so one is the most that a pass may do, whatever it plays.
   claim hints.find.calls.size <= 1
 
-  ui.with_size((_, rows) => ui.column(height: :fill, gap: gap_for(rows), padding: (1, 0), () => {
-    heading(app)
-    river_picture(app)
-    ui.column(height: :fixed(message_height), () => status_line(app))
+  ui.with_size((_, rows) => all_parts(app, gap_for(app, rows)))
+  handle_keys(edit app, place)
+  app.refresh_hints()
+}
+
+fn all_parts(app: App, gap: Size) {
+  ui.column(height: :fill, gap: gap, padding: (1, 0), () => {
+    // A crossing's goal takes the place of the gap under the heading.
+    ui.column(gap: if app.crossing is none { gap } else { 0 }, () => {
+      heading(app)
+      if app.crossing is some(puzzle) { goal_line(puzzle, app.word_count()) }
+      river_picture(app)
+    })
+
+    ui.column(() => {
+      if app.crossing is not none and app.word_count() == 0 { ui.text(how_to_solve) }
+      ui.column(height: :fixed(message_height), () => status_line(app))
+    })
+
     if app.river.north.is_empty() and app.hints is none {
       ui.column(height: :fill, () => ui.text(how_to_play))
     } else {
       readings(app.river)
     }
 
-    if app.hints is some(found) and not found.is_empty() { hint_rows(found, app.draft) }
-    ui.key_help()
-  }))
+    if app.hints is some(found) and not found.is_empty() {
+      outlooks = if app.crossing is none { hints.ordinary_rows } else { hints.crossing_rows }
+      hint_rows(found, outlooks, app.draft)
+    }
 
-  handle_keys(edit app, place)
-  app.refresh_hints()
+    ui.key_help()
+  })
 }
 
 // The screen's parts only have blank rows between them if they would all still fit. The hints count
-// even while they're hidden, so that the picture doesn't move as they come and go.
-fn gap_for(rows: Size) -> Size {
+// even while they're hidden, so that the picture doesn't move as they come and go, and so does a
+// crossing's row on how to solve it.
+fn gap_for(app: App, rows: Size) -> Size {
   (heading_height, readings_height, help_height) = (1, Bank.all.size, 1)
   parts = [
     heading_height,
@@ -54,7 +74,8 @@ fn gap_for(rows: Size) -> Size {
     hints.row_count,
     help_height,
   ]
-  if parts.sum() + parts.size - 1 <= rows { 1 } else { 0 }
+  how_to_solve_height = if app.crossing is none { 0 } else { 1 }
+  if parts.sum() + how_to_solve_height + parts.size - 1 <= rows { 1 } else { 0 }
 }
 
 fn handle_keys(edit app: App, place: own_words.Place) {
@@ -104,6 +125,13 @@ fn heading(app: App) {
   })
 }
 
+fn goal_line(puzzle: Crossing, word_count: Int) {
+  ui.row(gap: 1, () => {
+    ui.label("Goal \"{puzzle.goal}\"", style: Style { color: :cyan, bold: true }, width: :fill)
+    ui.label("{word_count.with_noun("word", "words")} · par {puzzle.par.with_commas()}")
+  })
+}
+
 fn river_picture(app: App) {
   // The timer's only job is to make the view run again.
   _ = ui.every("ripples", ripple_time)
@@ -144,10 +172,10 @@ table outlook_label(outlook: Outlook) -> (Str, Style) {
 }
 
 // Shows a row for each outlook, with the words that begin with the draft.
-fn hint_rows(found: [Hint], draft: Str) {
+fn hint_rows(found: [Hint], outlooks: [Outlook], draft: Str) {
   title_width = 12
-  ui.with_size(height: :fixed(hints.row_count), (columns, _) => {
-    for outlook in hints.ordinary_rows {
+  ui.with_size(height: :fixed(outlooks.size), (columns, _) => {
+    for outlook in outlooks {
       (title, style) = outlook_label(outlook)
       var matching = List<Str>()
       for hint in found {
@@ -179,7 +207,6 @@ fn status_line(app: App) {
 
   bank = app.river.behind.title
   overhang = app.river.overhang
-  letters = app.river.length().with_commas()
   match app.status() {
     :opening if app.would_erase_bring_back() =>
       ui.text("{bank} begins a new river. Backspace brings the last one back.")
@@ -192,10 +219,22 @@ fn status_line(app: App) {
       "Dead end: no listed word carries on from \"{overhang}\". Backspace takes a word back.",
       style: Style { color: :red, bold: true },
     )
-    :finished => ui.text(
-      "The banks end together: {letters} letters, read two ways! Ctrl-N starts a new river.",
-      style: Style { color: :cyan, bold: true },
-    )
+    :finished(finish) => ui.text(finish_message(app, finish), style: Style {
+      color: :cyan,
+      bold: finish is not :missed,
+    })
+  }
+}
+
+fn finish_message(app: App, finish: Finish) -> Text {
+  together = "The banks end together: {app.river.length().with_commas()} letters"
+  match finish {
+    :ordinary => "{together}, read two ways! Ctrl-N starts a new river."
+    :missed => "{together}, but that missed the goal. Backspace takes a word back."
+    :solved(over_par) => {
+      score = if over_par == 0 { "par" } else { "{over_par.with_commas()} over par" }
+      "Solved in {app.word_count().with_commas()} words, which is {score}! {together}."
+    }
   }
 }
 

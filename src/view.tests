@@ -19,7 +19,10 @@ fn after(
   listed: WordList = few_words,
   file: Str = "mine.txt",
 ) -> (App, Text) {
-  var app = App.new(listed)
+  pressed(App.new(listed), keys, size, file)
+}
+
+fn pressed(take app: App, keys: Str, size: (Int, Int), file: Str = "mine.txt") -> (App, Text) {
   var session = ui.Session.new(size)
   session.send_keys(keys)
   frame = session.render((edit provider) => with ui.View = edit provider {
@@ -247,4 +250,115 @@ test "whatever is pressed, the hints are for the river that's shown" (choices: [
   app = app_after("\t" + choices.map(choice => "{keys[Int(choice) % keys.size]}").join(""))
   shown = app.hints else panic("the hints are hidden")
   expect shown.value == hints.find(app.river, app.listed)
+}
+
+fn in_crossing(
+  keys: Str,
+  from: Str = "heart",
+  to: Str = "tone",
+  size: (Int, Int) = (80, 24),
+) -> (App, Text) {
+  var app = App.new(built_in.list())
+  app.start_crossing(from, to)
+  pressed(app, keys, size)
+}
+
+fn expect_all(screen: Str, wanted: [Str]) {
+  expect wanted.filter(text => not screen.contains(text)) == []
+}
+
+test "a crossing begins with its first word, which stays" {
+  (_, screen) = in_crossing("")
+  expect_all(screen, ["North reads heart\n", "Goal \"tone\"", " 0 words · par 3", how_to_solve])
+  expect in_crossing(backspace).1 == screen
+  expect in_crossing("he {backspace.repeat(5)}").1 == screen
+  expect_all(in_crossing("heart ").1, ["Both banks would read \"heart\"", how_to_solve])
+  expect not in_crossing("he ").1.contains(how_to_solve)
+}
+
+test "a crossing is solved at par with the goal on either bank" {
+  (moves, letters) = each(("hear tone one ", 8), ("hearts stone tone ", 10))
+  expect_all(in_crossing(moves).1, [
+    "Solved in 3 words, which is par! The banks end together: {letters} letters",
+    "best {letters}",
+  ])
+}
+
+test "the first word can be the goal" {
+  expect in_crossing("no table ", "notable", "notable").1
+    .contains("Solved in 2 words, which is par")
+}
+
+test "a solution that's over par can be taken back, and still counts toward the best" {
+  keys = "he artist is tone one "
+  expect in_crossing(keys).1.contains("Solved in 5 words, which is 2 over par")
+
+  (app, screen) = in_crossing(keys + backspace)
+  expect app.draft == "one" and not screen.contains("Solved")
+  expect_all(screen, [" 4 words · par 3", "best 11"])
+}
+
+test "a finish misses the goal unless a bank ends in it" {
+  (moves, letters) = each(("he art ", 5), ("hear tone on eat at ", 10))
+  (_, screen) = in_crossing(moves)
+  expect_all(screen, ["{letters} letters, but that missed the goal", "best {letters}"])
+  expect not screen.contains("Solved")
+}
+
+test "a goal that's out of reach isn't a dead end" {
+  expect in_crossing("he a ").1.contains("Dead end")
+  expect_all(in_crossing("he articles \t").1, [
+    "North is behind by \"icles\"",
+    "Solves      -\n Shortest    -\n Longer      -\n No way      i\n",
+  ])
+}
+
+test "a crossing and its hints fit in 80 by 20" {
+  expect_all(in_crossing("\t", size: (80, 20)).1, [
+    "THE SPACES HAVE MOVED",
+    "Goal \"tone\"",
+    " 0 words · par 3",
+    "╭─────────╮",
+    "South ▸ h e a r t",
+    how_to_solve,
+    "South is behind by \"heart\"",
+    "North reads heart\n South reads\n",
+    "Solves      -\n",
+    "Shortest    hear hearts\n",
+    "Longer      he hearth hearty heartier heartiest\n",
+    "No way      hearths\n",
+    "enter play",
+    "ctrl+q quit",
+  ])
+}
+
+test "no word is under Shortest when one solves, and typing doesn't move a word to another row" {
+  expect in_crossing("hear tone \t").1
+    .contains("Solves      one\n Shortest    -\n Longer      ones on\n No way      -\n")
+  expect in_crossing("\thearth").1
+    .contains("Shortest    -\n Longer      hearth\n No way      hearths\n")
+}
+
+test "par falls as soon as + opens a shorter way, but not if the save fails" {
+  expect in_crossing("heartland", "HEART", "land").1.contains(" 0 words · par 4")
+  expect in_crossing("heartland+", "HEART", "land").1.contains(" 1 word · par 2")
+  expect io.read_text("mine.txt") == "heartland\n"
+  Fs.free_bytes = 0
+  expect in_crossing("heartland+", "HEART", "land").1.contains(" 0 words · par 4")
+}
+
+test "Ctrl-N leaves a crossing for an ordinary river, and Backspace brings it back" {
+  keys = "hear to{ctrl_n}{ctrl_n}"
+  (emptied, offer) = in_crossing(keys)
+  expect emptied.river == River.new() and not offer.contains("Goal") and not offer.contains("· par")
+
+  (restored, screen) = in_crossing(keys + backspace)
+  expect restored.draft == "to"
+  expect_all(screen, ["Goal \"tone\"", " 1 word · par 3"])
+  expect in_crossing("{keys}{backspace}{ctrl_n}no not table able ").1
+    .contains("7 letters, read two ways")
+}
+
+test "a crossing comes back even if no word was played in it" {
+  expect in_crossing(ctrl_n + backspace.repeat(2)).1 == in_crossing("").1
 }
