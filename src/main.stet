@@ -17,9 +17,11 @@ claim never uses App.add_and_play except [view.add_word]
 // A word game in which two banks divide the same letters at different places.
 data Options {
   words: cli.File?,  // keep your own words in this file, in place of the usual one
-}
+  from: Text?,       // start in a crossing that has this first word
+  to: Text?,         // and this goal
+} where (from is none) == (to is none), "a crossing needs both --from and --to"
 
-Options is cli.Cli
+Options is cli.Cli { from as "--from WORD", to as "--to WORD" }
 
 // How long the program has to finish after a signal such as SIGTERM.
 const time_to_stop = 5s
@@ -73,6 +75,10 @@ pub fn main() -> u8 {
     return io.report(1, "spaces: can't read your words: {e}{own_words.advice(e)}")
   }
 
+  if (options.from, options.to) is (some(from), some(to)) {
+    app.start_crossing(from, to) catch e { return io.report(2, "spaces: {e}") }
+  }
+
   ending = run_on_screen(edit app, place) catch e {
     return io.report(1, "spaces: can't use the terminal: {e}")
   }
@@ -80,6 +86,10 @@ pub fn main() -> u8 {
   if app.best is some(best) {
     Console.print("Your longest river had {best.length().with_commas()} letters:")
     for bank in [best.north, best.south] { Console.print("  {bank.join(" ")}") }
+  }
+
+  if app.crossing is some(puzzle) {
+    Console.print("To share this crossing: --from {puzzle.first} --to {puzzle.goal}")
   }
 
   match ending {

@@ -37,3 +37,37 @@ test "it says so if there's no terminal" {
   Terminal.attached = false
   expect main() == 1 and Log.lines.any(line => line.contains("can't use the terminal"))
 }
+
+fn add_options(options: Str) { Env.arguments.append(options.words().map(word => "{word}")) }
+
+test "quitting in a crossing prints its options, after the best river" {
+  run_as_written()
+  add_options("--from Heart --to TONE")
+  Stdin.after(1s, "he artist is tone one \x7f")
+  Stdin.after(2s, "\x11")
+  expect main() == 0
+  expect Stdout.out.ends_with(
+    "Your longest river had 11 letters:\n  heart is tone\n  he artist one\n"
+      + "To share this crossing: --from heart --to tone\n"
+  )
+}
+
+test "a crossing that was left isn't printed" {
+  run_as_written()
+  add_options("--from heart --to tone")
+  Stdin.after(1s, "\x0e\x11")
+  expect main() == 0 and not Stdout.out.contains("--from")
+}
+
+test "it says why it can't start in a crossing" {
+  (options, reason) = each(
+    ("--from heart", "needs both --from and --to"),
+    ("--to tone", "needs both --from and --to"),
+    ("--from heart --to zorb", "\"zorb\" isn't in the word list"),
+    ("--from zorb --to tone", "\"zorb\" isn't in the word list"),
+    ("--from heart --to quiz", "there's no solution from heart to quiz"),
+  )
+  add_options(options)
+  expect main() == 2 and Stdout.out.is_empty()
+  expect Log.lines.any(line => line.contains(reason))
+}

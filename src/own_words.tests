@@ -259,3 +259,23 @@ test "a failed save gives its reason, though the path is longer than the message
     expect shows(game, "\"zorb\" couldn't be saved") and shows(game, "no such file or folder")
   })
 }
+
+test "an added word lowers par at once, and the next time" with scenarios {
+  scenarios.run(main.main, autostart: false, () => {
+    options = "--words mine.txt --from HEART --to land"
+    first = start_game(options)
+    expect shows(first, " 0 words · par 4")
+    first.type_text("heartland+")
+    expect shows(first, " 1 word · par 2")
+    first.type_text("land ")
+    expect shows(first, "Solved in 2 words, which is par")
+    expect shows(start_game(options), " 0 words · par 2")
+  })
+}
+
+test "a crossing can use my own words, and doesn't hide that others were skipped" with scenarios {
+  scenarios.run(main.main, autostart: false, files: [("mine.txt", "oxbow\n4x4")], () => {
+    game = start_game("--words mine.txt --from oxbow --to oxbow")
+    for text in ["par 2", "entries were skipped", "To solve it"] { expect shows(game, text) }
+  })
+}
