@@ -35,16 +35,16 @@ pub fn Banks.is_solved(self, goal: Str) -> Bool {
 }
 
 // The fewest words that would solve it. It tries every word on real banks, and only skips those
-// that end just as some earlier ones did, with the same last words and the same overhang.
+// that end just as some earlier ones did, with the same last words, overhang and turn.
 pub fn Banks.words_to_solve(self, goal: Str, listed: [Text]) -> Int? {
-  var reached: List<Banks> = [self], seen = Set<Text>(), count = 0
+  var reached: List<Banks> = [self], seen = Set<(Text, Bool)>(), count = 0
   while not reached.is_empty() {
     if reached.any(banks => banks.is_solved(goal)) { return count }
     for banks in replace(edit reached, []) {
       for word in listed.filter(entry => banks.fits(entry)) {
         next = banks.and_then(word)
         ending = "{next.north.last_items(1)} {next.south.last_items(1)} {next.overhang()}"
-        if seen.add(ending) { reached.push(next) }
+        if seen.add((ending, next.is_norths_turn())) { reached.push(next) }
       }
     }
 
@@ -82,8 +82,10 @@ pub data Model {
   listed: List<Text>,
   moves: List<Text> = [],
   draft: Text = "",
-  // The moves and the draft that Ctrl-N dropped.
-  dropped: (List<Text>, Text)? = none,
+  // If there's a goal, the first move was given.
+  goal: Text? = none,
+  // The moves, the draft and the goal that Ctrl-N dropped.
+  dropped: (List<Text>, Text, Text?)? = none,
   is_refused: Bool = false,
   is_unsaved: Bool = false,
   shows_hints: Bool = false,
@@ -105,6 +107,19 @@ pub fn Model.fitting(self) -> List<Text> {
 
 pub fn Model.best(self) -> Banks? {
   @finishes.first_where(best => @finishes.all(other => other.length() <= best.length()))
+}
+
+pub fn Model.word_count(self) -> Int {
+  if @goal is none { @moves.size } else { @moves.size - 1 }
+}
+
+pub fn Model.par(self) -> Int? {
+  Banks { north: @moves.first_items(1) }.words_to_solve(try @goal, @listed)
+}
+
+pub fn Model.begin(edit self, first: Str, goal: Str) {
+  (@moves, @goal, @dropped) = ([first], goal, none)
+  @retype("")
 }
 
 pub fn Model.retype(edit self, take draft: Text) {
@@ -137,10 +152,10 @@ pub fn Model.paste(edit self, text: Str) {
 pub fn Model.erase(edit self) {
   if not @draft.is_empty() {
     @retype(@draft.first_bytes(@draft.size - 1))
-  } else if @moves.pop() is some(word) {
+  } else if @word_count() > 0 and @moves.pop() is some(word) {
     @retype(word)
-  } else if @dropped.take() is some((moves, draft)) {
-    @moves = moves
+  } else if @dropped.take() is some((moves, draft, goal)) {
+    (@moves, @goal) = (moves, goal)
     @retype(draft)
   }
 }
@@ -161,8 +176,8 @@ pub fn Model.add_word(edit self, can_save: Bool) {
 }
 
 pub fn Model.start_again(edit self) {
-  if not @moves.is_empty() { @dropped = (@moves, @draft) }
-  @moves = []
+  if not @moves.is_empty() { @dropped = (@moves, @draft, @goal) }
+  (@moves, @goal) = ([], none)
   @retype("")
 }
 
@@ -175,13 +190,21 @@ pub fn Model.message(self) -> Text {
   if @draft[..common] != overhang[..common] { return "\"{@draft}\" doesn't match" }
   if @is_refused and banks.fits(@draft) { return "\"{@draft}\" isn't in the word list" }
   if @is_refused { return "Both banks would read \"{@draft}\"" }
-  if banks.is_finished() { return "The banks end together: {banks.length()} letters" }
+  if banks.is_finished() { return @finish_message() }
   if @fitting().is_empty() {
     return "Dead end: no listed word carries on from \"{overhang}\""
   }
 
   if @moves.is_empty() { return "North begins" }
   "{if banks.is_norths_turn() { "North" } else { "South" }} is behind by \"{overhang}\""
+}
+
+fn Model.finish_message(self) -> Text {
+  together = "The banks end together: {@banks().length()} letters"
+  (some(goal), some(par)) = (@goal, @par()) else return "{together}, read two ways"
+  if not @banks().is_solved(goal) { return "{together}, but that missed the goal" }
+  solved = "Solved in {@word_count()} words, which is"
+  if @word_count() == par { "{solved} par!" } else { "{solved} {@word_count() - par} over par!" }
 }
 
 // Plays words of these sizes from a river of letters that doesn't repeat itself, so a row that has

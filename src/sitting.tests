@@ -46,6 +46,7 @@ type Step =
   | press(Key)
   | play_fitting(u8)  // Clears the draft, and plays a listed word that fits.
   | play_on(u8)       // Does that six times, or until no word fits.
+  | follow_hints      // In a crossing, plays the nearest word to solving until it's solved.
   | enter(Enter)
   | backspace(Backspace)
   | hold_backspace  // Presses it eight times.
@@ -82,6 +83,7 @@ fn Game.take_step(edit self, step: Step) {
       for turn in 0..6 { @take_step(:play_fitting(choice >> turn)) }
       return
     }
+    :follow_hints => return @follow_hints()
     :enter(key) => {
       _ = @model.type_char('\n')
       key.code
@@ -122,6 +124,19 @@ fn Game.take_step(edit self, step: Step) {
     }
   }
 
+  @press_and_compare(keys)
+}
+
+fn Game.follow_hints(edit self) {
+  goal = copy @model.goal else return
+  for _ in 0..(@model.banks().words_to_solve(goal, @model.listed) else 0) {
+    nearest = @model.banks().hint_rows(goal, @model.listed).flat_map(((_, row)) => row)[0]
+    choice = @model.fitting().find(nearest) else panic("the hint doesn't fit")
+    @take_step(:play_fitting(u8(choice)))
+  }
+}
+
+fn Game.press_and_compare(edit self, keys: Str) {
   // The screen grows with the letters that the message quotes, so that it begins on one row.
   @session.resize((80 + @model.draft.size + @model.banks().overhang().size, 24))
   frame = @press(keys)
@@ -146,27 +161,53 @@ fn expect_same_state(app: App, model: Model) {
   expect app.best.map(banks_of) == model.best()
   expect app.listed.keys().map(word => "{word}") == model.listed
   expect (app.hints is not none) == model.shows_hints
-  if app.hints is some(shown) { expect shown.value == hints.find(app.river, app.listed) }
+  if app.hints is some(shown) {
+    expect shown.value == hints.find(app.river, app.listed, app.crossing?.goal)
+  }
 
   file = io.read_text("mine.txt") catch io.Error { reason: :missing, .. } { "" }
   expect file == model.saved.map(word => "{word}\n").join("")
 }
 
+const goal_row = 1
 const picture_row = 2
-const message_row = 10
+const below_picture = 10
 
 fn expect_on_screen(frame: tui.Frame, model: Model) {
   rows = frame.text().lines()
   banks = model.banks()
   best = if model.best() is some(longest) { " · best {longest.length()}" } else { "" }
   expect rows[0].ends_with(" {banks.length().with_noun("letter", "letters")}{best}")
+  says_how_to_solve = model.goal is not none and model.word_count() == 0
+  expect rows[below_picture].starts_with(" To solve it") == says_how_to_solve
+  message_row = below_picture + if says_how_to_solve { 1 } else { 0 }
   expect rows[message_row].trim().first_bytes(model.message().size) == model.message()
   expect_picture(frame, model)
+  expect_crossing(rows, model)
 
   var erased = copy model
   erased.erase()
   expect rows[message_row].contains("Backspace brings the last one back")
     == (erased.moves.size > model.moves.size)
+}
+
+fn expect_crossing(rows: [Str], model: Model) {
+  expect rows.any(row => row.contains("Solved"))
+    == (model.goal is some(wanted) and model.banks().is_solved(wanted))
+  goal = model.goal else {
+    expect rows[goal_row].is_blank()
+    return
+  }
+
+  par = model.par() else panic("the crossing can't be solved")
+  expect rows[goal_row].words().list().join(" ")
+    == "Goal \"{goal}\" {model.word_count().with_noun("word", "words")} · par {par}"
+
+  if not model.shows_hints or model.fitting().is_empty() { return }
+  for (title, hinted) in model.banks().hint_rows(goal, model.listed) {
+    matching = hinted.filter(word => word.starts_with(model.draft)).join(" ")
+    expect rows.has(" {title.pad_end(12)}{if matching.is_empty() { "-" } else { matching }}")
+  }
 }
 
 // The view has a margin of one column on each side.
@@ -177,14 +218,35 @@ fn expect_picture(frame: tui.Frame, model: Model) {
   picture_model.expect_shown(picture, cursor, frame.columns - 2, model.banks(), model.draft)
 }
 
-test "a sitting matches the model" (is_listed: [Bool; 14], steps: [Step; 30]) {
+fn some_short_words(is_listed: [Bool]) -> List<Word> {
   var listed = List<Word>()
   for index, word in short_words {
     if is_listed[index] { listed.push(word) }
   }
 
-  var game = Game.new(listed)
+  listed
+}
+
+test "a sitting matches the model" (is_listed: [Bool; 14], steps: [Step; 30]) {
+  var game = Game.new(some_short_words(is_listed))
   for step in steps { game.take_step(step) }
+}
+
+test "a sitting that starts in a crossing matches the model" (
+  is_listed: [Bool; 14],
+  choice: u8,
+  steps: [Step; 30],
+) {
+  listed = some_short_words(is_listed)
+  var game = Game.new(listed)
+  pairs = listed.flat_map(first => listed.map(goal => (first, goal)))
+  for offset in 0..pairs.size {
+    (first, goal) = pairs[(choice + offset) % pairs.size]
+    game.app.start_crossing(first, goal) catch :no_solution(_, _) { continue }
+    game.model.begin(first, goal)
+    for step in steps { game.take_step(step) }
+    return
+  }
 }
 
 const reading_row = 13
@@ -250,16 +312,19 @@ test "from 80 by 20 up, the screen has all of its parts" (
   columns: FullColumns,
   shows_hints: Bool,
   has_long_message: Bool,
+  is_crossing: Bool,
 ) {
   moves = model.moves_of(sizes.map(size => Int(size)), finishes: true)
   var game = Game.new(words.parse(moves.join(" ")).words)
-  _ = game.press("\x1b[200~{moves[..count].join(" ")} \x1b[201~")
+  if is_crossing { game.app.start_crossing(moves[0], moves[moves.size - 1]) }
+  mine = moves[game.app.river.north.size..][..count]
+  _ = game.press("\x1b[200~{mine.join(" ")} \x1b[201~")
   if has_long_message { _ = game.press("\x1b[200~{"z".repeat(50)} \x1b[201~") }
   if shows_hints { _ = game.press("\t") }
 
   roomy = game.filled_rows((columns, 50))
   start = roomy.find_where(row => row.starts_with(" North reads"))
-  below = if shows_hints { 5 } else { 1 }
+  below = if shows_hints and not game.app.river.is_finished() { 5 } else { 1 }
   for height in 20..=26 {
     rows = game.filled_rows((columns, height))
     if start is some(above) {
