@@ -39,6 +39,12 @@ pub fn Crossing.between(first: Word, goal: Word, listed: WordList) -> Crossing? 
   Crossing { first, goal, par: 1 + after_next }
 }
 
+// Every crossing that has this goal. One search from an empty river finds them all.
+pub fn Crossing.all_to(goal: Word, listed: WordList) -> List<Crossing> {
+  search.routes(River.new(), listed, goal)
+    .filter_map(route => Crossing { first: route.word, goal, par: try route.words_to_finish })
+}
+
 pub fn Crossing.is_solved_by(self, river: River) -> Bool {
   river.is_finished() and (river.north.last() == @goal or river.south.last() == @goal)
 }

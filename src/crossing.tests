@@ -29,3 +29,11 @@ test "par matches a model that tries every word, for each pair in a list" (codes
     }
   }
 }
+
+test "the crossings to a goal are those that are found one by one" (codes: [u8; 6]) {
+  listed = Set.of(codes.map(small_word))
+  for goal in listed {
+    expect Crossing.all_to(goal, listed)
+      == listed.keys().sorted().filter_map(first => Crossing.between(first, goal, listed))
+  }
+}
