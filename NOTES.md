@@ -36,6 +36,6 @@ None.
 - The best river is the longest that was finished in this sitting, or the earlier of two that tie. It isn't saved.
 - Par is always counted from the first word, whatever has been played since.
 - A crossing says how to solve it whenever my count is 0, so again if I take all my words back.
-- Ctrl-P's advice to press Ctrl-N first stays until the draft changes or is refused. At a dead end, the dead end is shown with it.
+- Ctrl-P's advice to press Ctrl-N first stays until the draft changes. It takes only the first row of the message, so it never hides a dead end.
 - If my list leaves no other crossing with a par of 3 to 6, Ctrl-P says so and changes nothing.
 - A crossing's options are printed after Ctrl-C too, and whether or not it's solved. Those of a dropped crossing aren't.

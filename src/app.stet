@@ -1,6 +1,8 @@
 // One sitting at the game, and what the player can do in it. It knows nothing about the screen.
 import io
+import random
 import ./crossing { Crossing }
+import ./deal
 import ./hints { Hint }
 import ./river { Refusal, River }
 import ./rules
@@ -9,7 +11,10 @@ import ./words { Word, WordList }
 
 pub type Warning =
   | skipped(line_count: Int, first_line: Int)  // Some entries weren't words.
-  | unsaved(io.Error)                          // The draft couldn't be saved.
+  | unsaved(io.Error)  // The draft couldn't be saved.
+  | undealt(Undealt)  // The player asked for a crossing, and didn't get one.
+
+pub type Undealt = mid_river | none_left
 
 pub data Dropped { river: River, draft: Text, crossing: Crossing? }
 
@@ -23,7 +28,7 @@ pub type App {
   pub readonly draft: Text = "",
   // Why the draft was refused, until it's changed.
   pub readonly refusal: Refusal? = none,
-  // A problem with the player's word file. It's shown until the draft changes.
+  // A problem with the player's word file, or with a deal. It's shown until the draft changes.
   pub warning: Warning? = none,
   // What the player had before starting again, until a word is played in the new river.
   pub readonly dropped: Dropped? = none,
@@ -48,7 +53,7 @@ pub type App {
   }
   claim every method except [add_and_play] { identical(@listed, old @listed) }
   // A dropped river is kept for just as long as the new one has no word.
-  claim every method except [start_again, start_crossing, begin] {
+  claim every method except [start_again, start_crossing, deal, begin] {
     @dropped == if @river.north.is_empty() { old @dropped } else { none }
   }
   // Bringing it back can't lose a word, or break the rules above.
@@ -216,6 +221,19 @@ pub fn App.start_again(edit self) {
 // A warning about the word file stays, since the player hasn't seen it yet.
 pub fn App.start_crossing(edit self, from: Str, to: Str) {
   @begin(Crossing.named(from, to, @listed))
+}
+
+// Starts a random crossing, unless that would lose the player's words in an unfinished river.
+pub fn App.deal(edit self, seed: Int) {
+  var rng = random.new(seed)
+  if @word_count() > 0 and not @river.is_finished() {
+    @warning = :undealt(:mid_river)
+  } else if deal.another(@crossing, @listed, edit rng) is some(puzzle) {
+    @begin(puzzle)
+    @warning = none
+  } else {
+    @warning = :undealt(:none_left)
+  }
 }
 
 fn App.begin(edit self, take crossing: Crossing) {

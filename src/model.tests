@@ -88,6 +88,8 @@ pub data Model {
   dropped: (List<Text>, Text, Text?)? = none,
   is_refused: Bool = false,
   is_unsaved: Bool = false,
+  // Part of what Ctrl-P said, if it dealt nothing.
+  undealt: Text? = none,
   shows_hints: Bool = false,
   // Every river that has been finished, and every word that has been saved, in order.
   finishes: List<Banks> = [],
@@ -123,7 +125,7 @@ pub fn Model.begin(edit self, first: Str, goal: Str) {
 }
 
 pub fn Model.retype(edit self, take draft: Text) {
-  (@draft, @is_refused, @is_unsaved) = (draft, false, false)
+  (@draft, @is_refused, @is_unsaved, @undealt) = (draft, false, false, none)
 }
 
 // Returns false if it played a word that was refused.
@@ -167,7 +169,7 @@ pub fn Model.fill_in(edit self) {
 
 pub fn Model.add_word(edit self, can_save: Bool) {
   if @draft.is_empty() or @listed.has(@draft) or not @banks().fits(@draft) { return }
-  @is_unsaved = not can_save
+  (@is_unsaved, @undealt) = (not can_save, none)
   if can_save {
     @listed.push(@draft)
     @saved.push(@draft)
@@ -179,6 +181,33 @@ pub fn Model.start_again(edit self) {
   if not @moves.is_empty() { @dropped = (@moves, @draft, @goal) }
   (@moves, @goal) = ([], none)
   @retype("")
+}
+
+// The model can't know which crossing is dealt, so it's told the game's, and checks that it's fair.
+pub fn Model.deal(edit self, built_in: [Text], dealt: (Text, Text)?) {
+  if @word_count() > 0 and not @banks().is_finished() {
+    (@undealt, @is_unsaved) = ("press Ctrl-N first", false)
+    return
+  }
+
+  ends = built_in.filter(word => @listed.has(word) and 4 <= word.size <= 8)
+  var fair = List<(Text, Text)>()
+  for first in ends {
+    for goal in ends {
+      par = Banks { north: [first] }.words_to_solve(goal, @listed) else continue
+      is_shown = @moves.first() == first and @goal == goal
+      if first != goal and 3 <= par <= 6 and not is_shown { fair.push((first, goal)) }
+    }
+  }
+
+  if fair.is_empty() {
+    (@undealt, @is_unsaved) = ("no other crossing", false)
+    return
+  }
+
+  pair = dealt else panic("nothing was dealt")
+  expect fair.has(pair)
+  @begin(pair.0, pair.1)
 }
 
 // How the message under the river has to begin.

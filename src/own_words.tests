@@ -279,3 +279,16 @@ test "a crossing can use my own words, and doesn't hide that others were skipped
     for text in ["par 2", "entries were skipped", "To solve it"] { expect shows(game, text) }
   })
 }
+
+test "sittings are dealt different crossings" with scenarios {
+  scenarios.run(main.main, autostart: false, () => {
+    goal_rows = List.filled_by(3, _ => {
+      game = start_game()
+      game.type_text("\x10")
+      expect shows(game, "Goal")
+      "{screen_of(game).lines()[1]}"
+    })
+
+    expect Set.of(goal_rows).size > 1
+  })
+}

@@ -16,6 +16,9 @@ with Fs, Disk, FileInfo, FileControl = FakeDisk.new()
 // Short words of a and b overlap often, so they soon reach finishes, ties and dead ends.
 const short_words = words.parse("a b aa ab ba bb aab aba abb baa bab bba abab baab").words
 
+// A few of the built-in words, which make several crossings that can be dealt.
+const dealt_words = words.parse("hear heart hearts one stone tone").words
+
 table Key | char: Char {
   a       | 'a'
   b       | 'b'
@@ -55,6 +58,7 @@ type Step =
   | tab
   | plus(can_save: Bool)
   | ctrl_n
+  | ctrl_p
   | paste(Pasted)
 
 type Pasted = List<Key> where it.size <= 12
@@ -116,6 +120,12 @@ fn Game.take_step(edit self, step: Step) {
     :ctrl_n => {
       @model.start_again()
       "\x0e"
+    }
+    :ctrl_p => {
+      _ = @press("\x10")
+      dealt = @app.crossing.map(puzzle => ("{puzzle.first}", "{puzzle.goal}"))
+      @model.deal(dealt_words.map(word => "{word}"), dealt)
+      ""
     }
     :paste(pasted) => {
       text = pasted.map(key => "{key.char}").join("")
@@ -180,7 +190,12 @@ fn expect_on_screen(frame: tui.Frame, model: Model) {
   expect rows[0].ends_with(" {banks.length().with_noun("letter", "letters")}{best}")
   says_how_to_solve = model.goal is not none and model.word_count() == 0
   expect rows[below_picture].starts_with(" To solve it") == says_how_to_solve
-  message_row = below_picture + if says_how_to_solve { 1 } else { 0 }
+  var message_row = below_picture + if says_how_to_solve { 1 } else { 0 }
+  if model.undealt is some(reason) {
+    expect rows[message_row].contains(reason)
+    message_row += 1
+  }
+
   expect rows[message_row].trim().first_bytes(model.message().size) == model.message()
   expect_picture(frame, model)
   expect_crossing(rows, model)
@@ -237,7 +252,7 @@ test "a sitting that starts in a crossing matches the model" (
   choice: u8,
   steps: [Step; 30],
 ) {
-  listed = some_short_words(is_listed)
+  listed = some_short_words(is_listed) + dealt_words
   var game = Game.new(listed)
   pairs = listed.flat_map(first => listed.map(goal => (first, goal)))
   for offset in 0..pairs.size {
@@ -251,6 +266,10 @@ test "a sitting that starts in a crossing matches the model" (
 
 const reading_row = 13
 const title_width = 13  // with the margin
+
+fn help_row(rows: [Str]) -> Int {
+  rows.find_where(row => row.starts_with(" enter play")) else panic("there's no key help")
+}
 
 fn words_after_title(row: Str) -> List<Text> {
   row.replace("…", ".").pad_end(title_width)[title_width..].words().map(word => "{word}")
@@ -288,7 +307,8 @@ test "the picture and the readings follow a long river, as it's played and taken
     game.model.paste(keys)
     frame = game.press("\x1b[200~{keys}\x1b[201~")
     expect_picture(frame, game.model)
-    expect_readings(frame.text().lines()[reading_row..frame.rows - 2], game.model.banks())
+    rows = frame.text().lines()
+    expect_readings(rows[reading_row..help_row(rows)], game.model.banks())
 
     game.model.erase()
     expect_picture(game.press("\x7f"), game.model)
@@ -324,7 +344,8 @@ test "from 80 by 20 up, the screen has all of its parts" (
 
   roomy = game.filled_rows((columns, 50))
   start = roomy.find_where(row => row.starts_with(" North reads"))
-  below = if shows_hints and not game.app.river.is_finished() { 5 } else { 1 }
+  hints_height = if shows_hints and not game.app.river.is_finished() { 4 } else { 0 }
+  below = hints_height + roomy.size - help_row(roomy.map(row => row[..]))
   for height in 20..=26 {
     rows = game.filled_rows((columns, height))
     if start is some(above) {

@@ -4,7 +4,7 @@ import system
 import unicode
 import extra/term_ui as ui
 import extra/tui { Style }
-import ./app { App, Finish, Warning }
+import ./app { App, Finish, Undealt }
 import ./crossing { Crossing }
 import ./hints { Hint, Outlook }
 import ./own_words
@@ -18,6 +18,7 @@ const how_to_play = """
   Two countries read the same river of letters, but put the spaces in different places. Type a word for the bank that's behind. Letters that stick out begin the other bank's next word. The river ends as soon as both banks break together, so keep them apart for as long as you can.
 
   To see it work, type: no not table able
+  For a puzzle with a goal and a par, press Ctrl-P.
   """
 
 const how_to_solve = "To solve it, finish the river with the goal as the last word of either bank."
@@ -43,7 +44,7 @@ fn all_parts(app: App, gap: Size) {
 
     ui.column(() => {
       if app.crossing is not none and app.word_count() == 0 { ui.text(how_to_solve) }
-      ui.column(height: :fixed(message_height), () => status_line(app))
+      ui.column(height: :fixed(message_height), () => message(app))
     })
 
     if app.river.north.is_empty() and app.hints is none {
@@ -65,7 +66,7 @@ fn all_parts(app: App, gap: Size) {
 // even while they're hidden, so that the picture doesn't move as they come and go, and so does a
 // crossing's row on how to solve it.
 fn gap_for(app: App, rows: Size) -> Size {
-  (heading_height, readings_height, help_height) = (1, Bank.all.size, 1)
+  (heading_height, readings_height, help_height) = (1, Bank.all.size, 2)
   parts = [
     heading_height,
     picture.height,
@@ -86,6 +87,10 @@ fn handle_keys(edit app: App, place: own_words.Place) {
   if ui.is_pressed(:right) { app.fill_in() }
   if ui.is_pressed(:escape) { app.clear_draft() }
   if ui.is_pressed(:char('n'), mods: :ctrl, help: "new") { app.start_again() }
+  if ui.is_pressed(:char('p'), mods: :ctrl, help: "puzzle") {
+    app.deal(Random.below(Int.max_value()))
+  }
+
   if ui.is_pressed(:char('q'), mods: :ctrl, help: "quit") { ui.quit() }
   ui.on_event(event => {
     match event {
@@ -203,8 +208,6 @@ fn as_many_as_fit(words: [Str], width: Int) -> Text {
 }
 
 fn status_line(app: App) {
-  if app.warning is some(warning) { return warning_line(warning, app.draft) }
-
   bank = app.river.behind.title
   overhang = app.river.overhang
   match app.status() {
@@ -233,7 +236,7 @@ fn finish_message(app: App, finish: Finish) -> Text {
     :missed => "{together}, but that missed the goal. Backspace takes a word back."
     :solved(over_par) => {
       score = if over_par == 0 { "par" } else { "{over_par.with_commas()} over par" }
-      "Solved in {app.word_count().with_commas()} words, which is {score}! {together}."
+      "Solved in {app.word_count().with_commas()} words, which is {score}! {together}. Ctrl-P deals another crossing."
     }
   }
 }
@@ -248,17 +251,27 @@ fn explanation(app: App, reason: Refusal) -> Text {
   }
 }
 
-fn warning_line(warning: Warning, draft: Str) {
+fn message(app: App) {
+  warning = app.warning else return status_line(app)
   ui.column(style: Style { color: :magenta }, () => match warning {
+    :undealt(reason) => ui.label(why_undealt(reason))
     :skipped(line_count, first_line) => ui.text(
       "Words can only have the letters a to z, so entries were skipped on "
         + "{line_count.with_noun("line", "lines")} of your word file, starting at line "
         + "{first_line}. Type a word to begin."
     )
     :unsaved(failure) => ui.with_size(height: :fixed(message_height), (columns, _) => {
-      failed_save(draft, failure, columns)
+      failed_save(app.draft, failure, columns)
     })
   })
+
+  // Asking for a deal mustn't hide a dead end or a solution.
+  if warning is :undealt(_) { ui.column(height: :fill, () => status_line(app)) }
+}
+
+table why_undealt(reason: Undealt) -> Str {
+  :mid_river => "This river isn't finished, so press Ctrl-N first."
+  :none_left => "Your word list leaves no other crossing to deal."
 }
 
 // If it doesn't all fit, the reason gets a row of its own. The path is shortened before the word.

@@ -10,6 +10,7 @@ const backspace = "\x7f"
 const escape = "\x1b"
 const right = "\x1b[C"
 const ctrl_n = "\x0e"
+const ctrl_p = "\x10"
 
 const few_words = Set.of(words.parse("a able an at no not notable on ton tab table").words)
 
@@ -37,7 +38,8 @@ fn app_after(keys: Str) -> App { after(keys).0 }
 fn screen_after(keys: Str) -> Text { after(keys).1 }
 
 test "the first screen says how to play" {
-  expect screen_after("").contains(each("North begins", "no not table able", "quit"))
+  expect screen_after("")
+    .contains(each("North begins", "no not table able", "Ctrl-P", "ctrl+p", "quit"))
 }
 
 test "words go to the bank that's behind, until both end together" {
@@ -327,7 +329,7 @@ test "a crossing and its hints fit in 80 by 20" {
     "Shortest    hear hearts\n",
     "Longer      he hearth hearty heartier heartiest\n",
     "No way      hearths\n",
-    "enter play",
+    "enter play  backspace undo  tab hints  + add word  ctrl+n new  ctrl+p puzzle",
     "ctrl+q quit",
   ])
 }
@@ -361,4 +363,45 @@ test "Ctrl-N leaves a crossing for an ordinary river, and Backspace brings it ba
 
 test "a crossing comes back even if no word was played in it" {
   expect in_crossing(ctrl_n + backspace.repeat(2)).1 == in_crossing("").1
+}
+
+test "Ctrl-P in an unfinished river only says to press Ctrl-N first" {
+  (before, _) = in_crossing("hear to")
+  (app, screen) = in_crossing("hear to{ctrl_p}")
+  expect (app.crossing, app.river, app.draft) == (before.crossing, before.river, "to")
+  expect screen.contains("press Ctrl-N first")
+  expect_all(screen_after("notable no tab {ctrl_p}"), ["press Ctrl-N first", "Dead end"])
+  expect_all(screen_after("{"z".repeat(90)}+{ctrl_p}"), ["press Ctrl-N first", "Dead end"])
+}
+
+test "a deal clears what's typed, and forgets the dropped river" {
+  (app, _) = after("he heart {ctrl_n}ab{ctrl_p}{backspace}", listed: built_in.list())
+  puzzle = app.crossing else panic("nothing was dealt")
+  expect app.river == River.opened_with(puzzle.first) and app.draft == "" and app.dropped is none
+}
+
+fn first_hint(screen: Str, title: Str) -> Str? {
+  row = try screen.lines().first_where(line => line.starts_with(" {title}  "))
+  word = try row.words().get(1)
+  if word == "-" { none } else { word }
+}
+
+test "fifty deals are fair, and the hints solve each at par" {
+  set_time_limit(120s)
+  listed = built_in.list()
+  var (app, screen) = after("\t", listed: listed)
+  for _ in 0..50 {
+    last = copy app.crossing
+    (app, screen) = pressed(app, ctrl_p, (80, 20))
+    puzzle = copy app.crossing else panic("nothing was dealt")
+    expect last != puzzle and puzzle.first != puzzle.goal and 3 <= puzzle.par <= 6
+    expect [puzzle.first, puzzle.goal].all(word => listed.has(word) and 4 <= word.size <= 8)
+
+    for _ in 0..puzzle.par {
+      word = first_hint(screen, "Solves") else first_hint(screen, "Shortest") else panic("no hint")
+      (app, screen) = pressed(app, "{word} ", (80, 20))
+    }
+
+    expect screen.contains("Solved in {puzzle.par} words, which is par")
+  }
 }
