@@ -1,6 +1,7 @@
 // Runs the built program, PROGRAM, on a terminal of its own, for the scripts beside this file.
 import exec
 import net
+import random
 import settings
 import tasks
 import extra/tui
@@ -24,8 +25,20 @@ fn Home.variables(self) -> List<exec.EnvVar> {
 }
 
 // Each step is some keys, and a text that the screen then has to show. Ctrl-Q follows the last.
-pub fn play(steps: [(Str, Str)], home: Home = :xdg) {
-  program = settings.program("PROGRAM") else panic("PROGRAM isn't set")
+pub fn play(steps: [(Str, Str)], home: Home = :xdg) { run(program(), "North begins", steps, home) }
+
+pub fn play_heart_to_land(steps: [(Str, Str)]) {
+  run(
+    exec.any_command(program().words() + ["--from", "heart", "--to", "land"]),
+    "North reads heart",
+    steps,
+    :xdg,
+  )
+}
+
+fn program() -> exec.Command { settings.program("PROGRAM") else panic("PROGRAM isn't set") }
+
+fn run(command: exec.Command, opening: Str, steps: [(Str, Str)], home: Home) {
   options = exec.Start {
     input: :terminal,
     output: :terminal,
@@ -35,10 +48,10 @@ pub fn play(steps: [(Str, Str)], home: Home = :xdg) {
     input_permit: exec.any_input(),
   }
 
-  :started(child) = exec.start(program, options) else panic("it didn't start")
+  :started(child) = exec.start(command, options) else panic("it didn't start")
   terminal = Exec.stream(child, :input) else panic("it has no terminal")
   var screen = tui.Pane.new(80, 24, 0)
-  press(terminal, edit screen, "", "North begins")
+  press(terminal, edit screen, "", opening)
   for (keys, expected) in steps { press(terminal, edit screen, keys, expected) }
   terminal.add("\x11".bytes)
 
@@ -62,4 +75,14 @@ fn press(terminal: net.Conn, edit screen: tui.Pane, keys: Str, expected: Str) {
   }
 
   Console.print("{Clock.monotonic() - start}: {expected}")
+}
+
+pub fn made_up_words(count: Int) -> Text {
+  var text = "", rng = random.new(1)
+  for _ in 0..count {
+    for _ in 0..6 + rng.below(9) { text.push('a' + u8(rng.below(26))) }
+    text.push('\n')
+  }
+
+  text
 }

@@ -1,22 +1,11 @@
 // Plays a river of 10,000 words in the built program, with a word file of 400,000. It's pasted
 // first with the hints hidden, and then with them shown, when it's dropped and brought back too.
 import io
-import random
 import ./game
-
-fn made_up_words(count: Int) -> Text {
-  var text = "", rng = random.new(1)
-  for _ in 0..count {
-    for _ in 0..6 + rng.below(9) { text.push('a' + u8(rng.below(26))) }
-    text.push('\n')
-  }
-
-  text
-}
 
 fn main() {
   file: Path = "data/spaces-have-moved/words.txt"
-  own_words = made_up_words(400_000)
+  own_words = game.made_up_words(400_000)
   io.make_folders("data/spaces-have-moved")
   io.save(file, own_words)
   long_paste = "\x1b[200~a an {"no on ".repeat(5000)}\x1b[201~"
