@@ -56,6 +56,13 @@ pub type App {
   claim every method except [start_again, start_crossing, deal, begin] {
     @dropped == if @river.north.is_empty() { old @dropped } else { none }
   }
+  // A crossing's river always begins with its first word.
+  claim is_on(@crossing, @river)
+  claim if @dropped is some(last) { is_on(last.crossing, last.river) }
+  // Playing in a crossing never changes its words, and never turns an ordinary river into one.
+  claim every method except [start_again, start_crossing, deal, begin, erase] {
+    @crossing?.first == (old @crossing)?.first and @crossing?.goal == (old @crossing)?.goal
+  }
   // Bringing it back can't lose a word, or break the rules above.
   claim if @dropped is some(last) {
     @river.north.is_empty()
@@ -65,6 +72,10 @@ pub type App {
         last.draft.is_empty() and length_of(@best) >= length_of(last.river)
       }
   }
+
+spec fn is_on(crossing: Crossing?, river: River) -> Bool {
+  if crossing is some(puzzle) { river.north.first() == puzzle.first }
+}
 
 spec fn length_of(river: River?) -> Int {
   if river is some(banks) { rules.length(banks.north, banks.south) } else { 0 }
@@ -156,6 +167,7 @@ pub fn App.add_and_play(edit self, word: Word) {
 // word either, the dropped river comes back. A crossing's first word stays.
 pub fn App.erase(edit self) {
   spec before = (old self).sitting()
+  claim (old self).would_erase_bring_back() or @crossing == old @crossing
   claim if before.draft.size > 0 {
     @sitting() == sitting.with_draft(before, before.draft[..before.draft.size - 1])
   } else if (old self).word_count() > 0 {
@@ -220,11 +232,33 @@ pub fn App.start_again(edit self) {
 
 // A warning about the word file stays, since the player hasn't seen it yet.
 pub fn App.start_crossing(edit self, from: Str, to: Str) {
+  claim if succeeds {
+    @is_at_start()
+      and @crossing?.first == from.lower_ascii()
+      and @crossing?.goal == to.lower_ascii()
+  }
+
   @begin(Crossing.named(from, to, @listed))
 }
 
 // Starts a random crossing, unless that would lose the player's words in an unfinished river.
 pub fn App.deal(edit self, seed: Int) {
+  // It either starts another fair crossing, or only says why not.
+  claim if @warning is none {
+    @is_at_start()
+      and @crossing != old @crossing
+      and @crossing is some(puzzle)
+      and deal.is_fair(puzzle)
+  } else {
+    identical(self, App { ..old self, warning: @warning })
+  }
+
+  // A slip onto Ctrl-P never loses a word of the player's from an unfinished river.
+  spec left = old @river
+  claim if @river != left and not rules.end_together(left.north, left.south) {
+    left.south.size == 0 and every word in left.north { (old @crossing)?.first == word }
+  }
+
   var rng = random.new(seed)
   if @word_count() > 0 and not @river.is_finished() {
     @warning = :undealt(:mid_river)
@@ -234,6 +268,13 @@ pub fn App.deal(edit self, seed: Int) {
   } else {
     @warning = :undealt(:none_left)
   }
+}
+
+// A crossing has just begun, with nothing played, typed or dropped.
+pub spec fn App.is_at_start(self) -> Bool {
+  @crossing is some(puzzle)
+    and @sitting() == Sitting { north: [puzzle.first], south: [], draft: [] }
+    and @dropped is none
 }
 
 fn App.begin(edit self, take crossing: Crossing) {
@@ -299,6 +340,9 @@ pub fn App.status(self) -> Status {
     == (rules.is_dead_end(@river.north, @river.south, @listed) and not is_mistaken)
   claim (result is :refused(_)) == is_mistaken
   claim (result is :finished(_)) == rules.end_together(@river.north, @river.south)
+  claim (result is :finished(:solved(_)))
+    == (@crossing is some(puzzle) and rules.is_solved(@river.north, @river.south, puzzle.goal))
+  claim if result is :finished(finish) { (finish is :ordinary) == (@crossing is none) }
 
   if @refusal is some(reason) { return :refused(reason) }
   if not @river.agrees_with(@draft) { return :refused(:other_letters) }

@@ -1,5 +1,6 @@
 // A puzzle: from a first word, finish the river with a goal as the last word of either bank.
 import ./river { River }
+import ./rules
 import ./search
 import ./words { Word, WordList }
 
@@ -23,6 +24,10 @@ pub Problem is Shown {
 
 // The crossing that the player asked for, in letters of either case.
 pub fn Crossing.named(from: Str, to: Str, listed: WordList) -> Crossing {
+  claim if succeeds {
+    result.first == from.lower_ascii() and result.goal == to.lower_ascii()
+  }
+
   first = listed_word(from, listed)
   goal = listed_word(to, listed)
   Crossing.between(first, goal, listed) else fail Problem.no_solution(first, goal)
@@ -35,6 +40,8 @@ fn listed_word(text: Str, listed: WordList) -> Word {
 
 // There's none if it can't be solved.
 pub fn Crossing.between(first: Word, goal: Word, listed: WordList) -> Crossing? {
+  claim if result is some(puzzle) { puzzle.first == first and puzzle.goal == goal }
+
   after_next = try search.fewest_words(search.routes(River.opened_with(first), listed, goal))
   Crossing { first, goal, par: 1 + after_next }
 }
@@ -46,5 +53,7 @@ pub fn Crossing.all_to(goal: Word, listed: WordList) -> List<Crossing> {
 }
 
 pub fn Crossing.is_solved_by(self, river: River) -> Bool {
+  claim result == rules.is_solved(river.north, river.south, @goal)
+
   river.is_finished() and (river.north.last() == @goal or river.south.last() == @goal)
 }

@@ -4,8 +4,18 @@ import ./built_in
 import ./crossing { Crossing }
 import ./words { Word, WordList }
 
+pub spec fn is_fair(puzzle: Crossing) -> Bool {
+  puzzle.first != puzzle.goal
+    and 3 <= puzzle.par <= 6
+    and every word in [puzzle.first, puzzle.goal] {
+      built_in.list().has(word) and 4 <= word.size <= 8
+    }
+}
+
 // Returns none if the list leaves nothing to deal but `shown`.
 pub fn another(shown: Crossing?, listed: WordList, edit rng: Rng) -> Crossing? {
+  claim if result is some(puzzle) { is_fair(puzzle) and shown != puzzle }
+
   ends = built_in.list().filter(word => 4 <= word.size <= 8)
   var goals = ends.keys()
   rng.shuffle(edit goals)

@@ -74,3 +74,7 @@ pub spec fn took_turns(north: [Word], south: [Word]) -> Bool {
 pub spec fn was_behind(bank: [Word], other: [Word]) -> Bool {
   bank.size <= 1 or spelled(bank[..bank.size - 1]).size < spelled(other).size
 }
+
+pub spec fn is_solved(north: [Word], south: [Word], goal: Word) -> Bool {
+  end_together(north, south) and (north.last() == goal or south.last() == goal)
+}
