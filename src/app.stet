@@ -56,9 +56,9 @@ pub type App {
   claim every method except [start_again, start_crossing, deal, begin] {
     @dropped == if @river.north.is_empty() { old @dropped } else { none }
   }
-  // A crossing's river always begins with its first word.
-  claim is_on(@crossing, @river)
-  claim if @dropped is some(last) { is_on(last.crossing, last.river) }
+  // A crossing's river always begins with its first word, and its par is for the list as it stands.
+  claim is_on(@crossing, @river, @listed)
+  claim if @dropped is some(last) { is_on(last.crossing, last.river, @listed) }
   // Playing in a crossing never changes its words, and never turns an ordinary river into one.
   claim every method except [start_again, start_crossing, deal, begin, erase] {
     @crossing?.first == (old @crossing)?.first and @crossing?.goal == (old @crossing)?.goal
@@ -73,8 +73,10 @@ pub type App {
       }
   }
 
-spec fn is_on(crossing: Crossing?, river: River) -> Bool {
-  if crossing is some(puzzle) { river.north.first() == puzzle.first }
+spec fn is_on(crossing: Crossing?, river: River, listed: WordList) -> Bool {
+  if crossing is some(puzzle) {
+    river.north.first() == puzzle.first and puzzle.has_true_par(listed)
+  }
 }
 
 spec fn length_of(river: River?) -> Int {
@@ -154,6 +156,7 @@ pub fn App.add_and_play(edit self, word: Word) {
   claim @sitting() == sitting.with_word((old self).sitting(), word)
 
   @set_draft(word)
+  @dropped = none
   _ = @listed.edit_value((edit listed) => listed.add(word))
   if @crossing is some(known) {
     @crossing = Crossing.between(known.first, known.goal, @listed)
@@ -278,6 +281,8 @@ pub spec fn App.is_at_start(self) -> Bool {
 }
 
 fn App.begin(edit self, take crossing: Crossing) {
+  proved require crossing.has_true_par(@listed)
+
   @river = River.opened_with(crossing.first)
   @crossing = crossing
   (@draft, @refusal, @dropped, @hints) = ("", none, none, none)

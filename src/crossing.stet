@@ -11,6 +11,11 @@ pub type Crossing {
   pub readonly par: Int,
 }
 
+// It can be solved in exactly par words, and never in fewer.
+pub spec fn Crossing.has_true_par(self, listed: WordList) -> Bool {
+  rules.is_fewest(@par, [@first], [], @goal, listed)
+}
+
 pub type Problem = unlisted(Text) | no_solution(first: Word, goal: Word)
 
 pub Problem is Shown {
@@ -24,8 +29,18 @@ pub Problem is Shown {
 
 // The crossing that the player asked for, in letters of either case.
 pub fn Crossing.named(from: Str, to: Str, listed: WordList) -> Crossing {
+  claim succeeds == any first in listed {
+    any goal in listed {
+      first == from.lower_ascii()
+        and goal == to.lower_ascii()
+        and not rules.is_fewest(none, [first], [], goal, listed)
+    }
+  }
+
   claim if succeeds {
-    result.first == from.lower_ascii() and result.goal == to.lower_ascii()
+    result.has_true_par(listed)
+      and result.first == from.lower_ascii()
+      and result.goal == to.lower_ascii()
   }
 
   first = listed_word(from, listed)
@@ -41,13 +56,18 @@ fn listed_word(text: Str, listed: WordList) -> Word {
 // There's none if it can't be solved.
 pub fn Crossing.between(first: Word, goal: Word, listed: WordList) -> Crossing? {
   claim if result is some(puzzle) { puzzle.first == first and puzzle.goal == goal }
+  claim rules.is_fewest(result?.par, [first], [], goal, listed)
 
-  after_next = try search.fewest_words(search.routes(River.opened_with(first), listed, goal))
-  Crossing { first, goal, par: 1 + after_next }
+  routes = search.routes(River.opened_with(first), listed, goal)
+  par = search.fewest_words(routes).map(after_next => 1 + after_next)
+  proof search.best_route_is_fewest(routes, par, [first], [], goal, listed)
+  Crossing { first, goal, par: try par }
 }
 
 // Every crossing that has this goal. One search from an empty river finds them all.
 pub fn Crossing.all_to(goal: Word, listed: WordList) -> List<Crossing> {
+  claim every puzzle in result { puzzle.goal == goal and puzzle.has_true_par(listed) }
+
   search.routes(River.new(), listed, goal)
     .filter_map(route => Crossing { first: route.word, goal, par: try route.words_to_finish })
 }

@@ -78,3 +78,50 @@ pub spec fn was_behind(bank: [Word], other: [Word]) -> Bool {
 pub spec fn is_solved(north: [Word], south: [Word], goal: Word) -> Bool {
   end_together(north, south) and (north.last() == goal or south.last() == goal)
 }
+
+pub spec fn north_after(north: [Word], south: [Word], word: Word) -> [Word] {
+  if is_norths_turn(north, south) { north + [word] } else { north }
+}
+
+pub spec fn south_after(north: [Word], south: [Word], word: Word) -> [Word] {
+  if is_norths_turn(north, south) { south } else { south + [word] }
+}
+
+// Playing exactly this many more words can solve it.
+pub spec fn can_solve_in(
+  count: Int,
+  north: [Word],
+  south: [Word],
+  goal: Word,
+  listed: WordList,
+) -> Bool {
+  decreases count
+
+  if count <= 0 { return count == 0 and is_solved(north, south, goal) }
+  any word in listed {
+    fits(north, south, word)
+      and can_solve_in(
+        count - 1,
+        north_after(north, south, word),
+        south_after(north, south, word),
+        goal,
+        listed,
+      )
+  }
+}
+
+// It can be solved in this many more words and never in fewer, or if that's none, not at all.
+pub spec fn is_fewest(
+  fewest: Int?,
+  north: [Word],
+  south: [Word],
+  goal: Word,
+  listed: WordList,
+) -> Bool {
+  (if fewest is some(enough) { can_solve_in(enough, north, south, goal, listed) })
+    and every count: Int {
+      if can_solve_in(count, north, south, goal, listed) {
+        fewest is some(least) and least <= count
+      }
+    }
+}
