@@ -181,6 +181,7 @@ fn Chart.explore(edit self, sorted: [Word], goal: Word?) {
 
   var index = 0
   while index < @positions.size {
+    // The chart has every move from the positions before this one.
     invariant 0 <= index <= @positions.size
       and @grew_from(old self)
       and @is_explored(index, sorted, goal)
@@ -205,7 +206,6 @@ fn Chart.add_moves(edit self, index: Int, sorted: [Word], goal: Word?) {
   position = copy @positions.key_at(index)
   moves = position.moves(sorted)
   for count, word in moves {
-    invariant @grew_from(old self)
     invariant every from: Int {
       every to: Spot {
         @has_move(from, to)
@@ -241,7 +241,6 @@ fn agreeing_words(sorted: [Word], overhang: Str) -> List<Word> {
   // Each word in `longer` begins with the letters that have been looked at, and has more.
   var found = List<Word>(), longer = sorted
   for at, letter in overhang.bytes {
-    invariant is_ascending(longer)
     invariant every word: Word {
       found.has(word)
         == (sorted.has(word) and word.size <= at and word.bytes.is_prefix_of(overhang))
@@ -253,13 +252,6 @@ fn agreeing_words(sorted: [Word], overhang: Str) -> List<Word> {
     }
 
     longer = with_letter(longer, at, letter)
-    prove every word: Word {
-      longer.has(word)
-        == (sorted.has(word)
-          and word.size > at
-          and word.bytes[..at + 1] == overhang.bytes[..at + 1])
-    }
-
     proof prefix_is_first(longer, overhang.bytes[..at + 1])
     if longer.first() is some(word) and word.size == at + 1 {
       found.push(word)
@@ -279,10 +271,6 @@ fn with_letter(alike: [Word], at: Size, letter: u8) -> [Word] {
   claim is_ascending(result)
   claim every word: Word { result.has(word) == (alike.has(word) and word[at] == letter) }
 
-  prove every later in 0..alike.size {
-    every earlier in 0..later { alike[earlier][at] <= alike[later][at] }
-  }
-
   rest = alike[alike.partition_point(word => word[at] < letter)..]
   rest[..rest.partition_point(word => word[at] == letter)]
 }
@@ -296,8 +284,6 @@ fn Chart.distances_to_finish(self) -> List<Int?> {
   distances[finish] = 0
   var furthest: List<Int> = [finish], distance = 0
   while not furthest.is_empty() {
-    invariant is_measured_to(distance, furthest, distances, @sources)
-
     furthest = @step_back(furthest, distance, edit distances)
     distance += 1
   }
@@ -318,14 +304,12 @@ fn Chart.step_back(self, furthest: [Int], distance: Int, edit distances: List<In
       every source in @sources[furthest[at]] { is_within(distances, source, distance + 1) }
     }
 
-    for count, source in @sources[index] {
+    for source in @sources[index] {
       invariant are_marked(next, distance + 1, old distances, distances)
         and are_reached(distances, @sources)
       invariant every at in 0..done {
         every other in @sources[furthest[at]] { is_within(distances, other, distance + 1) }
       }
-
-      invariant every at in 0..count { is_within(distances, @sources[index][at], distance + 1) }
 
       if distances[source] is none {
         distances[source] = distance + 1

@@ -86,6 +86,7 @@ pub proof fn same_solutions(
         ) == can_solve_in(count - 1, next(of(north, south, goal), word, goal), goal, listed)
       }
     } by {
+      // The word takes the river and its spot to the same place, with one word fewer to go.
       same_move(north, south, word, goal)
       same_solutions(
         count - 1,

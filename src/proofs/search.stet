@@ -168,21 +168,14 @@ proof fn distance_is_least(
       }
     } by {
       to = spot.next(place, word, goal)
-      prove sorted.has(word)
-      prove chart.is_move(index, to, sorted, goal)
-      prove chart.has_move(index, to)
       prove every next in 0..chart.sources.size {
         if chart.is_at(next, to) and chart.sources[next].has(index) {
           is_within(distances, index, count)
         }
       } by {
         distance_is_least(chart, distances, sorted, goal, listed, next, to, count - 1)
-        prove is_settled(distances, chart.sources, next)
       }
     }
-  } else {
-    prove chart.positions.key_at(index) == chart.positions.key_at(finish)
-    prove index == finish
   }
 }
 
@@ -211,6 +204,7 @@ proof fn distance_is_fewest(
   prove every count: Int {
     if rules.can_solve_in(count, north, south, goal, listed) { is_within(distances, index, count) }
   } by {
+    // A solution of the river is one of its spot, and so the chart has it.
     spot.same_solutions(count, north, south, goal, listed)
     distance_is_least(chart, distances, sorted, goal, listed, index, place, count)
   }
