@@ -53,7 +53,7 @@ pub type App {
   }
   claim every method except [add_and_play] { identical(@listed, old @listed) }
   // A dropped river is kept for just as long as the new one has no word.
-  claim every method except [start_again, start_crossing, deal, begin] {
+  claim every method except [start_again] {
     @dropped == if @river.north.is_empty() { old @dropped } else { none }
   }
   // A crossing's river always begins with its first word, and its par is for the list as it stands.
@@ -156,7 +156,7 @@ pub fn App.add_and_play(edit self, word: Word) {
   claim @sitting() == sitting.with_word((old self).sitting(), word)
 
   @set_draft(word)
-  @dropped = none
+  @dropped = none  // A dropped crossing's par is for the old list.
   _ = @listed.edit_value((edit listed) => listed.add(word))
   if @crossing is some(known) {
     @crossing = Crossing.between(known.first, known.goal, @listed)
@@ -173,7 +173,7 @@ pub fn App.erase(edit self) {
   claim (old self).would_erase_bring_back() or @crossing == old @crossing
   claim if before.draft.size > 0 {
     @sitting() == sitting.with_draft(before, before.draft[..before.draft.size - 1])
-  } else if (old self).word_count() > 0 {
+  } else if before.south.size > 0 or (before.north.size > 0 and old @crossing is none) {
     // Playing the draft would bring the river back.
     @refusal is none
       and Word.of(@draft) is some(word)
@@ -255,6 +255,9 @@ pub fn App.deal(edit self, seed: Int) {
   } else {
     identical(self, App { ..old self, warning: @warning })
   }
+
+  claim (@warning is some(:undealt(:mid_river)))
+    == ((old self).word_count() > 0 and not (old @river).is_finished())
 
   // A slip onto Ctrl-P never loses a word of the player's from an unfinished river.
   spec left = old @river
