@@ -405,3 +405,17 @@ test "fifty deals are fair, and the hints solve each at par" {
     expect screen.contains("Solved in {puzzle.par} words, which is par")
   }
 }
+
+test "a very long goal leaves room for the count, par and the other parts" {
+  goal = "z".repeat(100)
+  var app = App.new(Set.of(words.parse("a a{goal} {goal}").words))
+  app.start_crossing("a{goal}", goal)
+  expect_all(pressed(app, "\t", (80, 20)).1, [
+    "Goal \"zzz",
+    "… 0 words · par 2",
+    how_to_solve,
+    "South reads",
+    "No way",
+    "ctrl+q quit",
+  ])
+}
