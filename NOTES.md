@@ -1,7 +1,8 @@
 # Notes
 
 ## Open questions
-None.
+- Should `-` be able to end a crossing? Rules 9 and 10 outrank it, so for now it refuses a word without which the crossing would have no solution. That goes for a solved crossing, and for a dropped one that Backspace could bring back.
+- Should a word that I've played in a crossing and then removed still help to solve it? For now it does, since removing changes nothing that I've played. Par goes by the list as it stands, so that solution can be under par, and its message says why.
 
 ## Rules that must always hold
 1. Both banks spell the same letters, as far as the shorter one reaches.
@@ -16,6 +17,8 @@ None.
 10. Every crossing that I'm given can be solved in exactly par words, and never in fewer, with my word list as it stands.
 11. I'm told "Solved" exactly when the river is finished and a bank ends in the goal. The river always begins with the given word.
 12. Every rule of an ordinary river holds in a crossing, except that its first word stays.
+13. A word that I've removed stops counting at once, and the next time I play. Removing it neither loses nor adds any other word.
+14. I'm told that a word was removed only once it's gone from my file.
 
 ## Other rules
 - North opens. South can't answer with the same word, so an opening word that only itself would match is a dead end.
@@ -23,18 +26,21 @@ None.
 - A word may be used twice, so a player who finds a loop can make a river of any length.
 - An overhang that some word fits isn't a dead end, even if no finish can be reached from it. Only the hints say that.
 - A dead end doesn't end the game, since a word can be taken back or added. A finish can be taken back too, and still counts toward the best.
-- A refused word stays where it was typed, to be corrected. Its reason is shown in place of a dead end's message until the draft changes. So are letters that don't match the overhang, and a save that failed. Letters that match never hide a dead end.
+- A refused word stays where it was typed, to be corrected. Its reason is shown in place of a dead end's message until the draft changes. So are letters that don't match the overhang, and a `+` or `-` that couldn't change my file. Letters that match never hide a dead end.
 - Ctrl-N doesn't ask first. While the new river has no word and nothing is typed, Backspace brings back the dropped river, finished or not, with the letters that were typed under it, and the screen says so. A message that those letters were refused or couldn't be saved doesn't come back.
-- Playing a word in the new river forgets the dropped one, even if that word is taken back, and so does a deal. Typing, a refused word or a failed save doesn't.
+- Playing a word in the new river forgets the dropped one, even if that word is taken back, and so does a deal. Typing, a refused word, a failed save or removing a word doesn't.
 - Ctrl-N on a river with no words only clears what's typed, so pressing it twice loses nothing.
 - Capitals are read as small letters, and other characters are ignored. A paste is played as far as its first refused word.
 - Ctrl-H counts as Backspace and Ctrl-J as Enter, since those keys can arrive that way.
 - `+` only adds a word that fits. If the word can't be saved, the player is told, and it isn't added. At 80 columns or more the reason always shows. To make room, the path loses its start, and then a very long word its end.
+- What `-` says takes only the first row of the message, so it doesn't hide a dead end that the removal has made. A very long word loses its end. If my file can't be changed, that's shown as a failed save is.
+- `-` never makes a word file. A file that can be read but not changed only stops it if the word is there.
 - A missing word file counts as empty. One that can't be read stops the game from starting. If it's a symbolic link, words are read and saved where the link leads.
-- A word file that's refused stops the game from starting: it exits with 1, names the file and says to save it as UTF-8. If the file becomes so during play, `+` is a failed save with that reason. Other bytes that aren't UTF-8 only cost the entry that they're in.
+- A word file that's refused stops the game from starting: it exits with 1, names the file and says to save it as UTF-8. If the file becomes so during play, `+` and `-` fail with that reason. Other bytes that aren't UTF-8 only cost the entry that they're in.
 - From 80 by 20 up, the screen shows the picture, the message, at least the latest line of each reading, the hints and the key help together. Below 23 rows, or 24 in a crossing, it leaves out the blank rows between them. A goal that's too long for its row loses its end, so that the count and par still show.
 - The best river is the longest that was finished in this sitting, or the earlier of two that tie. It isn't saved.
-- Par is always counted from the first word, whatever has been played since.
+- Par is always counted from the first word, whatever has been played since. It rises at once if `-` closes the shortest way, in a dropped crossing too.
+- A crossing's first word can be removed from my list, and stays in the river. The options that are printed then only work with a list that has it.
 - A crossing says how to solve it whenever my count is 0, so again if I take all my words back.
 - Ctrl-P's advice to press Ctrl-N first stays until the draft changes. It takes only the first row of the message, so it never hides a dead end.
 - If my list leaves no other crossing with a par of 3 to 6, Ctrl-P says so and changes nothing.
