@@ -54,3 +54,23 @@ fn lines_of(text: Str) -> List<Str> {
 
   lines
 }
+
+const entry_ends = ascii_set_where(byte => byte.is_space() or byte == '#')
+
+// Takes out the letters of each entry that's read as this word, and keeps every other byte. It
+// works on bytes, since making a text of them would change any that aren't UTF-8.
+pub fn without(contents: [u8], word: Word) -> List<u8> {
+  var rest = after_mark(after_mark(contents))  // as many as `lines_of` drops
+  var kept = copy contents[..contents.size - rest.size], is_comment = false
+  loop {
+    entry = rest[..rest.find_in_or_end(entry_ends)]
+    if is_comment or not entry.equals_no_case_ascii(word) { kept.extend(entry) }
+
+    ending = rest.get(entry.size) else return kept
+    kept.push(ending)
+    is_comment = ending == '#' or (is_comment and ending is not '\n' | '\r')
+    rest = rest[entry.size + 1..]
+  }
+}
+
+fn after_mark(contents: [u8]) -> [u8] { contents.strip_prefix("\u{feff}") else contents }

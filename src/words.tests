@@ -46,3 +46,61 @@ test "lines keep their words and their numbers, with any mix of endings" (
 
   expect parse(text + last.text) == expected
 }
+
+test "only the letters of the entries that are read as a word are taken out" {
+  (before, after) = each(
+    (
+      "# zorb is mine\r\nZorb blick zorbs\r\nzorb# again\rzorb's ZORB",
+      "# zorb is mine\r\n blick zorbs\r\n# again\rzorb's ",
+    ),
+    ("", ""),
+    ("zorb#zorb zorb\rzorb\n", "#zorb zorb\r\n"),
+    ("\u{feff}zorb \u{feff}zorb", "\u{feff} \u{feff}zorb"),
+    ("\u{feff}\u{feff}zorb", "\u{feff}\u{feff}"),
+    ("\u{feff}\u{feff}\u{feff}zorb", "\u{feff}\u{feff}\u{feff}zorb"),
+  )
+  expect without(before, "zorb") == after.bytes
+}
+
+// A ? stands for a byte that isn't UTF-8.
+table Entry    | text: Str    | is_zorb: Bool {
+  empty        | ""           | false
+  small        | "zorb"       | true
+  capitals     | "ZoRB"       | true
+  shorter      | "zor"        | false
+  longer       | "zorbzorb"   | false
+  skipped      | "zorb's"     | false
+  no_break     | "\u{a0}zorb" | false
+  vertical_tab | "zorb\x0b"   | false
+  damaged      | "zorb?"      | false
+}
+
+table Gap   | text: Str {
+  space     | " "
+  tab       | "\t"
+  form_feed | "\x0c"
+  comment   | "#"
+  lf        | "\n"
+  cr        | "\r"
+}
+
+type MarkCount = Int where 0 <= it <= 2
+
+test "a file without a word is just as if the word had never been written in it" (
+  marks: MarkCount,
+  ended: List<(Entry, Gap)>,
+  last: Entry,
+) {
+  var before = "\u{feff}".repeat(marks), after = "\u{feff}".repeat(marks)
+  for (entry, gap) in ended.map(pair => (pair.0, pair.1.text)) + [(last, "")] {
+    is_comment = before.replace("\r", "\n").split('\n').last() is some(line) and line.has('#')
+    before.add("{entry.text}{gap}")
+    after.add(if entry.is_zorb and not is_comment { gap } else { "{entry.text}{gap}" })
+  }
+
+  contents = before.bytes.replace("?", [0xe9])
+  left = without(contents, "zorb")
+  expect left == after.bytes.replace("?", [0xe9])
+  expect parse(left.utf8_lossy()).words
+    == parse(contents.utf8_lossy()).words.filter(word => word != "zorb")
+}
