@@ -61,6 +61,20 @@ pub fn save(place: Place, word: Word) {
   })
 }
 
+// If this returns, the file doesn't have the word. A missing file stays missing.
+pub fn remove(place: Place, word: Word) {
+  io.update(place.file(), wait: 2s, found => {
+    contents = found else fail io.error(place.file(), :missing)
+    check_encoding(place, contents)
+    words.without(contents, word)
+  }) catch e {
+    // A file that can't be written may not need to be. After other failures, the word could seem to
+    // be gone and still come back after a power cut.
+    is_unwritable = e.reason is :missing | :denied | :read_only
+    if not is_unwritable or load(place).words.has(word) { fail e }
+  }
+}
+
 // UTF-16 begins with a byte-order mark, or else shows by the zero byte in each plain letter.
 fn check_encoding(place: Place, contents: [u8]) {
   if contents is [0xff, 0xfe, ..] | [0xfe, 0xff, ..] or contents.has(0) {
@@ -68,7 +82,7 @@ fn check_encoding(place: Place, contents: [u8]) {
   }
 }
 
-// What the player can do about a load or a save that failed. It follows the failure's own words.
+// What the player can do about a file that can't be used. It follows the failure's own words.
 pub fn advice(failure: io.Error) -> LogLine {
   if failure.reason is :not_utf8 { ", so save it as UTF-8" } else { "" }
 }

@@ -1,4 +1,5 @@
 // Most of these tests run the whole game on a simulated machine.
+import file_details
 import system { FakeDisk }
 import tasks
 import extra/tui
@@ -290,5 +291,84 @@ test "sittings are dealt different crossings" with scenarios {
     })
 
     expect Set.of(goal_rows).size > 1
+  })
+}
+
+test "any file is refused and left alone, or loses just the removed word" (pieces: List<Piece>)
+    with Fs, Disk, FileInfo, FileControl = FakeDisk.new() {
+  place = Place.named("mine.txt")
+  contents = pieces.flat_map(piece => piece.bytes())
+  io.save("mine.txt", contents)
+  before = load(place) catch io.Error { reason: :not_utf8, .. } {
+    expect remove(place, "weir") fails io.Error { reason: :not_utf8, .. }
+    expect io.read("mine.txt") == contents
+    return
+  }
+
+  remove(place, "weir")
+  expect load(place).words == before.words.filter(word => word != "weir")
+  expect io.read("mine.txt").size
+    == contents.size - "weir".size * before.words.count(word => word == "weir")
+}
+
+test "removing a word makes no file or folder"
+    with Fs, Disk, FileInfo, FileControl = FakeDisk.new() {
+  remove(Place.named("mine.txt"), "weir")
+  remove(Place.usual("data"), "weir")
+  expect io.list_names(".") == []
+}
+
+test "a file that can't be changed only stops the removal of a word that it has"
+    with Fs, Disk, FileInfo, FileControl = FakeDisk.new() {
+  place = Place.usual("data")
+  save(place, "rill")
+  is_full = each(true, false)
+  if is_full { Fs.free_bytes = 0 } else { file_details.chmod("data", 0o555) }
+
+  remove(place, "weir")
+  expect remove(place, "rill") fails io.Error { .. }
+  expect io.read_text("data/words.txt") == "rill\n"
+}
+
+test "removals and saves at once lose no other word"
+    with Fs, Disk, FileInfo, FileControl = FakeDisk.new() {
+  place = Place.named("mine.txt")
+  changed: List<Word> = ["oxbow", "sluice", "weir"]
+  io.save("mine.txt", "oxbow rill weir")
+  simulate(only: [], () => {
+    _ = tasks.map(changed, word => if word == "sluice" {
+      save(place, word)
+    } else {
+      remove(place, word)
+    })
+  })
+
+  expect io.read_text("mine.txt") == " rill \nsluice\n"
+}
+
+test "whatever fails, a removal is all or nothing, and one that succeeds outlasts a power cut"
+    with Fs, Disk, FileInfo, FileControl = FakeDisk.new() {
+  io.save("mine.txt", "weir rill Weir\n")
+  var is_removed = false
+  simulate(
+    () => for _ in 0..2 {
+      remove(Place.named("mine.txt"), "weir") catch _ { continue }
+      is_removed = true
+      break
+    }
+  )
+
+  Disk.restart(each(0..9))
+  left = io.read_text("mine.txt")
+  expect left == " rill \n" or (left == "weir rill Weir\n" and not is_removed)
+}
+
+test "a removal that wasn't synced doesn't pass for done once the disk is full"
+    with Fs, Disk, FileInfo, FileControl = FakeDisk.new() {
+  io.save("mine.txt", "weir rill Weir\n")
+  faults = "error(Disk.sync_yielding, 2, failed(other)), errors(Disk.open, 1, failed(full))"
+  simulate(replay: faults, () => {
+    expect remove(Place.named("mine.txt"), "weir") fails io.Error { reason: :other, .. }
+    expect remove(Place.named("mine.txt"), "weir") fails io.Error { reason: :full, .. }
   })
 }
