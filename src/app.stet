@@ -1,6 +1,7 @@
 // One sitting at the game, and what the player can do in it. It knows nothing about the screen.
 import io
 import random
+import ./built_in
 import ./crossing { Crossing }
 import ./deal
 import ./hints { Hint }
@@ -13,8 +14,13 @@ pub type Warning =
   | skipped(line_count: Int, first_line: Int)  // Some entries weren't words.
   | unsaved(io.Error)  // The draft couldn't be saved.
   | undealt(Undealt)  // The player asked for a crossing, and didn't get one.
+  | removal(Removal)  // What came of asking to remove the draft from the list.
 
 pub type Undealt = mid_river | none_left
+
+pub type Removal = removed | kept(WhyKept) | unsaved(io.Error)
+
+pub type WhyKept = built_in | unlisted | crossing_needs_it | dropped_needs_it
 
 pub data Dropped { river: River, draft: Text, crossing: Crossing? }
 
@@ -28,7 +34,7 @@ pub type App {
   pub readonly draft: Text = "",
   // Why the draft was refused, until it's changed.
   pub readonly refusal: Refusal? = none,
-  // A problem with the player's word file, or with a deal. It's shown until the draft changes.
+  // News of the player's own words, or a problem with a deal. It's shown until the draft changes.
   pub warning: Warning? = none,
   // What the player had before starting again, until a word is played in the new river.
   pub readonly dropped: Dropped? = none,
@@ -51,7 +57,7 @@ pub type App {
   claim every method {
     @best == old @best or (@best == some(@river) and length_of(@best) > length_of(old @best))
   }
-  claim every method except [add_and_play] { identical(@listed, old @listed) }
+  claim every method except [add_and_play, remove] { identical(@listed, old @listed) }
   // A dropped river is kept for just as long as the new one has no word.
   claim every method except [start_again] {
     @dropped == if @river.north.is_empty() { old @dropped } else { none }
@@ -127,6 +133,7 @@ pub fn App.play_draft(edit self) {
   word = Word.of(@draft) else return
   @river.play(word, @listed) catch reason {
     @refusal = reason
+    if @warning is some(:removal(_)) { @warning = none }
     return
   }
 
@@ -164,6 +171,26 @@ pub fn App.add_and_play(edit self, word: Word) {
   }
 
   @play_draft()
+}
+
+// Takes one of the player's own words off the list, unless a crossing would have no solution left.
+pub fn App.remove(edit self, word: Word) {
+  if not @listed.has(word) { fail WhyKept.unlisted }
+  if built_in.list().has(word) { fail WhyKept.built_in }
+
+  listed = @listed.filter(entry => entry != word)
+  crossing = with_new_par(@crossing, listed, :crossing_needs_it)
+  if edit @dropped is some(last) {
+    last.crossing = with_new_par(last.crossing, listed, :dropped_needs_it)
+  }
+
+  (@listed, @crossing, @hints) = (Frozen.of(listed), crossing, none)
+  @warning = :removal(:removed)
+}
+
+fn with_new_par(crossing: Crossing?, listed: WordList, if_unsolvable: WhyKept) -> Crossing? {
+  known = try crossing
+  Crossing.between(known.first, known.goal, listed) else fail if_unsolvable
 }
 
 // Erases a letter. If there's none, the last word comes off the river to be edited. If there's no
@@ -330,9 +357,9 @@ fn App.set_draft(edit self, take letters: Text) {
   proved require letters.bytes.all(letter => letter is 'a'..='z')
   proved require letters.is_empty() or not @river.is_finished()
 
+  if letters != @draft or @warning is not some(:removal(_)) { @warning = none }
   @draft = letters
   @refusal = none
-  @warning = none
 }
 
 // What the player most needs to be told.

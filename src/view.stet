@@ -4,12 +4,13 @@ import system
 import unicode
 import extra/term_ui as ui
 import extra/tui { Style }
-import ./app { App, Finish, Undealt }
+import ./app { App, Finish, Removal, Undealt, WhyKept }
 import ./crossing { Crossing }
 import ./hints { Hint, Outlook }
 import ./own_words
 import ./picture
 import ./river { Bank, Refusal, River }
+import ./words { Word }
 
 const ripple_time = 500ms
 const message_height = 2
@@ -84,6 +85,7 @@ fn handle_keys(edit app: App, place: own_words.Place) {
   if ui.is_pressed(:backspace, help: "undo") { app.erase() }
   if ui.is_pressed(:tab, help: "hints") { app.toggle_hints() }
   if ui.is_pressed(:char('+'), help: "add word") { add_word(edit app, place) }
+  if ui.is_pressed(:char('-'), help: "remove word") { remove_word(edit app, place) }
   if ui.is_pressed(:right) { app.fill_in() }
   if ui.is_pressed(:escape) { app.clear_draft() }
   if ui.is_pressed(:char('n'), mods: :ctrl, help: "new") { app.start_again() }
@@ -120,6 +122,23 @@ fn add_word(edit app: App, place: own_words.Place) {
   }
 
   app.add_and_play(word)
+}
+
+// The game may refuse and the file may fail, so the word leaves a copy of the game first.
+fn remove_word(edit app: App, place: own_words.Place) {
+  word = Word.of(app.draft) else return
+  var without_word = copy app
+  without_word.remove(word) catch reason {
+    app.warning = :removal(:kept(reason))
+    return
+  }
+
+  own_words.remove(place, word) catch e {
+    app.warning = :removal(:unsaved(e))
+    return
+  }
+
+  app = without_word
 }
 
 fn heading(app: App) {
@@ -234,11 +253,17 @@ fn finish_message(app: App, finish: Finish) -> Text {
   match finish {
     :ordinary => "{together}, read two ways! Ctrl-N starts a new river."
     :missed => "{together}, but that missed the goal. Backspace takes a word back."
-    :solved(over_par) => {
-      score = if over_par == 0 { "par" } else { "{over_par.with_commas()} over par" }
-      "Solved in {app.word_count().with_commas()} words, which is {score}! {together}. Ctrl-P deals another crossing."
-    }
+    :solved(over_par) => "Solved in {app.word_count().with_commas()} words, which is {score(over_par)}! {together}. Ctrl-P deals another crossing."
   }
+}
+
+// Par is for the list as it stands, so only a word that was played and then removed can beat it.
+fn score(over_par: Int) -> Text {
+  if over_par < 0 {
+    return "{(-over_par).with_commas()} under par, with a removed word"
+  }
+
+  if over_par == 0 { "par" } else { "{over_par.with_commas()} over par" }
 }
 
 fn explanation(app: App, reason: Refusal) -> Text {
@@ -261,12 +286,36 @@ fn message(app: App) {
         + "{first_line}. Type a word to begin."
     )
     :unsaved(failure) => ui.with_size(height: :fixed(message_height), (columns, _) => {
-      failed_save(app.draft, failure, columns)
+      failed_change(app.draft, "saved", failure, columns)
     })
+    :removal(removal) => removal_message(app.draft, removal)
   })
 
-  // Asking for a deal mustn't hide a dead end or a solution.
-  if warning is :undealt(_) { ui.column(height: :fill, () => status_line(app)) }
+  // Asking for a deal or a removal mustn't hide a dead end or a solution.
+  if warning is :undealt(_) | :removal(:removed | :kept(_)) {
+    ui.column(height: :fill, () => status_line(app))
+  }
+}
+
+fn removal_message(word: Str, removal: Removal) {
+  height = if removal is :unsaved(_) { message_height } else { 1 }
+  ui.with_size(height: :fixed(height), (columns, _) => match removal {
+    :removed => row_about(word, "was removed from your words.", columns)
+    :kept(reason) => row_about(word, why_kept(reason), columns)
+    :unsaved(failure) => failed_change(word, "removed", failure, columns)
+  })
+}
+
+fn row_about(word: Str, news: Str, columns: Size) {
+  room = columns - "\"\" {news}".size
+  ui.label("\"{unicode.truncate(word, max(room, 1))}\" {news}")
+}
+
+table why_kept(reason: WhyKept) -> Str {
+  :built_in          => "is built in, so it stays."
+  :unlisted          => "isn't listed, so there's nothing to remove."
+  :crossing_needs_it => "stays: this crossing has no solution without it."
+  :dropped_needs_it  => "stays: the crossing that you left still needs it."
 }
 
 table why_undealt(reason: Undealt) -> Str {
@@ -275,16 +324,16 @@ table why_undealt(reason: Undealt) -> Str {
 }
 
 // If it doesn't all fit, the reason gets a row of its own. The path is shortened before the word.
-fn failed_save(word: Str, failure: io.Error, columns: Size) {
+fn failed_change(word: Str, verb: Str, failure: io.Error, columns: Size) {
   advice = own_words.advice(failure)
-  whole = "\"{word}\" couldn't be saved: {failure}{advice}"
+  whole = "\"{word}\" couldn't be {verb}: {failure}{advice}"
   fits = tui.wrap([tui.Run { text: whole }], columns).size <= message_height
-  room = columns - "\"\" couldn't be saved: \"\":".size
+  room = columns - "\"\" couldn't be {verb}: \"\":".size
   if fits or room < 2 { return ui.text(whole) }  // Shortening needs a column for each ellipsis.
 
   short_word = unicode.truncate(word, room - 1)
   path = "{system.unquoted_line(failure.path)}"
   short_path = unicode.truncate_start(path, room - short_word.char_count())
-  ui.label("\"{short_word}\" couldn't be saved: \"{short_path}\":")
+  ui.label("\"{short_word}\" couldn't be {verb}: \"{short_path}\":")
   ui.label("{failure.reason}{advice}")
 }

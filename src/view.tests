@@ -329,8 +329,8 @@ test "a crossing and its hints fit in 80 by 20" {
     "Shortest    hear hearts\n",
     "Longer      he hearth hearty heartier heartiest\n",
     "No way      hearths\n",
-    "enter play  backspace undo  tab hints  + add word  ctrl+n new  ctrl+p puzzle",
-    "ctrl+q quit",
+    "enter play  backspace undo  tab hints  + add word  - remove word  ctrl+n new",
+    "ctrl+p puzzle  ctrl+q quit",
   ])
 }
 
@@ -418,4 +418,110 @@ test "a very long goal leaves room for the count, par and the other parts" {
     "No way",
     "ctrl+q quit",
   ])
+}
+
+fn app_with_file(contents: Str) -> App {
+  io.save("mine.txt", contents)
+  App.new(built_in.list().union(Set.of(words.parse(contents).words)))
+}
+
+test "- says why a word that's built in or isn't listed can't be removed" {
+  app = app_with_file("heart zorb\n")
+  expect pressed(app, "-", (80, 24)).1 == pressed(app, "", (80, 24)).1
+  expect pressed(app, "heart-", (80, 24)).1.contains("\"heart\" is built in")
+  expect pressed(app, "heart- ", (80, 24)).1.contains("North reads heart")
+  expect pressed(app, "blick-", (80, 24)).1.contains("\"blick\" isn't listed")
+  expect io.read_text("mine.txt") == "heart zorb\n"
+}
+
+test "a removed word leaves the hints, whether or not it fits, and it all shows in 80 by 20" {
+  (hinted, hint) = pressed(app_with_file("heartland blick\n"), "heart \theartland", (80, 20))
+  expect hint.contains("Flows on    heartland\n")
+
+  (app, screen) = pressed(hinted, "-", (80, 20))
+  expect_all(screen, [
+    "North  │h e a r t│",
+    "South ▸ h e a r t l a n d",
+    "\"heartland\" was removed",
+    "South is behind by \"heart\"",
+    "North reads heart\n South reads\n",
+    "Finishes    -\n Flows on    -\n Ends soon   -\n Can't end   -\n",
+    "enter play  backspace undo  tab hints  + add word  - remove word  ctrl+n new",
+    "ctrl+p puzzle  ctrl+q quit",
+  ])
+
+  (cleared, _) = pressed(app, escape, (80, 20))
+  expect pressed(cleared, "blick-", (80, 20)).1.contains("\"blick\" was removed")
+  expect io.read_text("mine.txt") == " \n"
+}
+
+test "a removed word stays in the river, which still counts toward the best" {
+  (app, screen) =
+    pressed(app_with_file("heartland\n"), "heart heartland heartland-{escape}", (80, 24))
+  expect screen.contains("South reads heartland") and not app.listed.has("heartland")
+  expect pressed(app, "land ", (80, 24)).1.contains("9 letters · best 9")
+  expect pressed(app, "{backspace} ", (80, 24)).1.contains("\"heartland\" isn't in the word list")
+}
+
+test "a paste ignores -" {
+  (_, screen) = pressed(app_with_file("zorb\n"), "\x1b[200~zorb- \x1b[201~", (80, 24))
+  expect screen.contains("North reads zorb") and io.read_text("mine.txt") == "zorb\n"
+}
+
+test "what - says lasts until the draft is changed or tried" {
+  (word, news) = each(("zorb", "was removed"), ("heart", "is built in"), ("blick", "isn't listed"))
+  (app, _) = pressed(app_with_file("zorb\n"), "a{word}+a {word}-", (80, 24))
+  expect pressed(app, "\t{right},", (80, 24)).1.contains(news)
+  for key in ["s", backspace, escape, " ", "\r", ctrl_n] {
+    expect not pressed(app, key, (80, 24)).1.contains(news)
+  }
+}
+
+test "a dead end that a removal makes is told at once, however long the word" {
+  word = "z".repeat(each(4, 200))
+  expect_all(pressed(app_with_file("azz {word}"), "azz a {word}-", (80, 20)).1, [
+    "\"zzzz",
+    "\" was removed",
+    "Dead end: no listed word carries on from \"zz\"",
+  ])
+}
+
+fn crossing_with_file(contents: Str, from: Str, to: Str) -> App {
+  var app = app_with_file(contents)
+  app.start_crossing(from, to)
+  app
+}
+
+test "par rises as soon as - closes the shortest way, even in a dropped crossing" {
+  app = crossing_with_file("heartland\n", "heart", "land")
+  expect pressed(app, "", (80, 20)).1.contains(" 0 words · par 2")
+  keys = each("heartland-", "{ctrl_n}heartland-{backspace.repeat(10)}")
+  expect pressed(app, keys, (80, 20)).1.contains(" 0 words · par 4")
+}
+
+test "a word that was played and then removed can solve a crossing under par" {
+  app = crossing_with_file("heartland\n", "heart", "land")
+  expect_all(pressed(app, "heartland heartland-{backspace.repeat(9)}land ", (80, 20)).1, [
+    " 2 words · par 4",
+    "Solved in 2 words, which is 2 under par, with a removed word!",
+    "Ctrl-P deals another crossing.",
+  ])
+}
+
+test "a word stays for as long as a crossing can't be solved without it" {
+  word = each("zzz", "heartzzz")
+  app = crossing_with_file("heartzzz zzz\n", "heart", "zzz")
+  expect pressed(app, "{word}-", (80, 20)).1
+    .contains("\"{word}\" stays: this crossing has no solution without it")
+  expect pressed(app, "{ctrl_n}{word}-", (80, 20)).1
+    .contains("\"{word}\" stays: the crossing that you left still needs it")
+  expect io.read_text("mine.txt") == "heartzzz zzz\n"
+  expect pressed(app, "{ctrl_n}no {word}-", (80, 20)).1.contains("\"{word}\" was removed")
+}
+
+test "a crossing's first word can be removed, and stays in the river" {
+  app = crossing_with_file("oxbow\n", "oxbow", each("bow", "oxbow"))
+  expect pressed(app, "oxbow-{backspace.repeat(6)}ox bow ", (80, 20)).1
+    .contains("Solved in 2 words, which is par")
+  expect io.read_text("mine.txt") == "\n"
 }
