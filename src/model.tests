@@ -90,8 +90,10 @@ pub data Model {
   is_unsaved: Bool = false,
   // Part of what Ctrl-P said, if it dealt nothing.
   undealt: Text? = none,
+  // How what - said goes on after the word.
+  removal: Text? = none,
   shows_hints: Bool = false,
-  // Every river that has been finished, and every word that has been saved, in order.
+  // Every river that has been finished, and every line of the word file, in order.
   finishes: List<Banks> = [],
   saved: List<Text> = [],
 }
@@ -125,7 +127,7 @@ pub fn Model.begin(edit self, first: Str, goal: Str) {
 }
 
 pub fn Model.retype(edit self, take draft: Text) {
-  (@draft, @is_refused, @is_unsaved, @undealt) = (draft, false, false, none)
+  (@draft, @is_refused, @is_unsaved, @undealt, @removal) = (draft, false, false, none, none)
 }
 
 // Returns false if it played a word that was refused.
@@ -135,7 +137,7 @@ pub fn Model.type_char(edit self, char: Char) -> Bool {
   }
 
   if char is not ' ' | '\t' | '\n' or @draft.is_empty() { return true }
-  @is_refused = not @fitting().has(@draft)
+  (@is_refused, @removal) = (not @fitting().has(@draft), none)
   if @is_refused { return false }
 
   @moves.push(@draft)
@@ -164,17 +166,46 @@ pub fn Model.erase(edit self) {
 
 pub fn Model.fill_in(edit self) {
   overhang = @banks().overhang()
-  if overhang.starts_with(@draft) { @retype(overhang) }
+  if not overhang.starts_with(@draft) { return }
+  still_said = if overhang == @draft { @removal } else { none }
+  @retype(overhang)
+  @removal = still_said
 }
 
 pub fn Model.add_word(edit self, can_save: Bool) {
   if @draft.is_empty() or @listed.has(@draft) or not @banks().fits(@draft) { return }
-  (@is_unsaved, @undealt) = (not can_save, none)
+  (@is_unsaved, @undealt, @removal) = (not can_save, none, none)
   if can_save {
     @listed.push(@draft)
     @saved.push(@draft)
     _ = @type_char(' ')
   }
+}
+
+pub const file_failed = "couldn't be removed"
+
+pub fn Model.remove_word(edit self, built_in: [Text], can_save: Bool) {
+  if @draft.is_empty() { return }
+  (@is_unsaved, @undealt) = (false, none)
+  left = @listed.filter(word => word != @draft)
+  if not @listed.has(@draft) {
+    @removal = "isn't listed"
+  } else if built_in.has(@draft) {
+    @removal = "is built in"
+  } else if is_unsolvable(@moves, @goal, left) {
+    @removal = "stays: this crossing"
+  } else if @dropped is some((moves, _, goal)) and is_unsolvable(moves, goal, left) {
+    @removal = "stays: the crossing that you left"
+  } else if @saved.has(@draft) and not can_save {
+    @removal = file_failed
+  } else {
+    @saved = @saved.map(line => if line == @draft { "" } else { line })
+    (@listed, @removal) = (left, "was removed")
+  }
+}
+
+fn is_unsolvable(moves: [Text], goal: Text?, listed: [Text]) -> Bool {
+  goal is some(wanted) and Banks { north: moves[..1] }.words_to_solve(wanted, listed) is none
 }
 
 pub fn Model.start_again(edit self) {
@@ -186,7 +217,7 @@ pub fn Model.start_again(edit self) {
 // The model can't know which crossing is dealt, so it's told the game's, and checks that it's fair.
 pub fn Model.deal(edit self, built_in: [Text], dealt: (Text, Text)?) {
   if @word_count() > 0 and not @banks().is_finished() {
-    (@undealt, @is_unsaved) = ("press Ctrl-N first", false)
+    (@undealt, @is_unsaved, @removal) = ("press Ctrl-N first", false, none)
     return
   }
 
@@ -201,7 +232,7 @@ pub fn Model.deal(edit self, built_in: [Text], dealt: (Text, Text)?) {
   }
 
   if fair.is_empty() {
-    (@undealt, @is_unsaved) = ("no other crossing", false)
+    (@undealt, @is_unsaved, @removal) = ("no other crossing", false, none)
     return
   }
 
@@ -216,6 +247,7 @@ pub fn Model.message(self) -> Text {
   overhang = banks.overhang()
   common = min(@draft.size, overhang.size)
   if @is_unsaved { return "\"{@draft}\" couldn't be saved" }
+  if @removal == file_failed { return "\"{@draft}\" {file_failed}" }
   if @draft[..common] != overhang[..common] { return "\"{@draft}\" doesn't match" }
   if @is_refused and banks.fits(@draft) { return "\"{@draft}\" isn't in the word list" }
   if @is_refused { return "Both banks would read \"{@draft}\"" }
@@ -233,6 +265,7 @@ fn Model.finish_message(self) -> Text {
   (some(goal), some(par)) = (@goal, @par()) else return "{together}, read two ways"
   if not @banks().is_solved(goal) { return "{together}, but that missed the goal" }
   solved = "Solved in {@word_count()} words, which is"
+  if @word_count() < par { return "{solved} {par - @word_count()} under par" }
   if @word_count() == par { "{solved} par!" } else { "{solved} {@word_count() - par} over par!" }
 }
 

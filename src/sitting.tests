@@ -4,8 +4,9 @@ import system { FakeDisk }
 import extra/term_ui as ui
 import extra/tui
 import ./app { App }
+import ./built_in
 import ./hints
-import ./model { Banks, Model }
+import ./model { Banks, Model, file_failed }
 import ./picture_model
 import ./river { River }
 import ./view
@@ -18,6 +19,9 @@ const short_words = words.parse("a b aa ab ba bb aab aba abb baa bab bba abab ba
 
 // A few of the built-in words, which make several crossings that can be dealt.
 const dealt_words = words.parse("hear heart hearts one stone tone").words
+
+const built_in_words =
+  built_in.list().intersection(Set.of(short_words + dealt_words)).map(word => "{word}")
 
 table Key | char: Char {
   a       | 'a'
@@ -57,6 +61,9 @@ type Step =
   | right(Right)
   | tab
   | plus(can_save: Bool)
+  | minus(can_save: Bool)
+  | remove_listed(u8, can_save: Bool)  // Clears the draft, types a listed word and presses -.
+  | edit_file  // Writes every listed word to the file, behind the game's back.
   | ctrl_n
   | ctrl_p
   | paste(Pasted)
@@ -116,6 +123,25 @@ fn Game.take_step(edit self, step: Step) {
       Fs.free_bytes = if can_save { 1_000_000 } else { 0 }
       @model.add_word(can_save)
       "+"
+    }
+    :minus(can_save) => {
+      Fs.free_bytes = if can_save { 1_000_000 } else { 0 }
+      @model.remove_word(built_in_words, can_save)
+      "-"
+    }
+    :remove_listed(choice, can_save) => {
+      if @model.listed.is_empty() { return }
+      word = copy @model.listed[Int(choice) % @model.listed.size]
+      @model.retype("")
+      @model.paste(word)
+      _ = @press("\x1b{word}")
+      return @take_step(:minus(can_save))
+    }
+    :edit_file => {
+      Fs.free_bytes = 1_000_000
+      @model.saved += @model.listed
+      io.save("mine.txt", @model.saved.map(word => "{word}\n").join(""))
+      ""
     }
     :ctrl_n => {
       @model.start_again()
@@ -196,14 +222,20 @@ fn expect_on_screen(frame: tui.Frame, model: Model) {
     message_row += 1
   }
 
+  if model.removal is some(news) and news != file_failed {
+    expect rows[message_row].starts_with(" \"{model.draft}\" {news}")
+    message_row += 1
+  }
+
   expect rows[message_row].trim().first_bytes(model.message().size) == model.message()
   expect_picture(frame, model)
   expect_crossing(rows, model)
 
+  // These lists needn't have a built-in word, so - can empty one. A dead end is told in that case.
   var erased = copy model
   erased.erase()
   expect rows[message_row].contains("Backspace brings the last one back")
-    == (erased.moves.size > model.moves.size)
+    == (erased.moves.size > model.moves.size and not model.listed.is_empty())
 }
 
 fn expect_crossing(rows: [Str], model: Model) {
@@ -332,6 +364,7 @@ test "from 80 by 20 up, the screen has all of its parts" (
   columns: FullColumns,
   shows_hints: Bool,
   has_long_message: Bool,
+  presses_minus: Bool,
   is_crossing: Bool,
 ) {
   moves = model.moves_of(sizes.map(size => Int(size)), finishes: true)
@@ -340,6 +373,7 @@ test "from 80 by 20 up, the screen has all of its parts" (
   mine = moves[game.app.river.north.size..][..count]
   _ = game.press("\x1b[200~{mine.join(" ")} \x1b[201~")
   if has_long_message { _ = game.press("\x1b[200~{"z".repeat(50)} \x1b[201~") }
+  if presses_minus { _ = game.press("-") }
   if shows_hints { _ = game.press("\t") }
 
   roomy = game.filled_rows((columns, 50))
