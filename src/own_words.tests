@@ -372,3 +372,63 @@ test "a removal that wasn't synced doesn't pass for done once the disk is full"
     expect remove(Place.named("mine.txt"), "weir") fails io.Error { reason: :full, .. }
   })
 }
+
+fn expect_unlisted(game: HostProcess, word: Str) {
+  game.type_text("\x0e{word} ")
+  expect shows(game, "\"{word}\" isn't in the word list")
+}
+
+test "a removed word is refused now and the next time, until it's added again" with scenarios {
+  scenarios.run(main.main, autostart: false, settings: ["HOME=/home/ann"], () => {
+    first = start_game("")
+    first.type_text("zebr+\x7f-")
+    expect shows(first, "\"zebr\" was removed") and shows(first, "North ▸ z e b r")
+    first.type_text(" ")
+    expect shows(first, "\"zebr\" isn't in the word list")
+    power_loss()
+    expect read_file("/home/ann/.local/share/spaces-have-moved/words.txt") == "\n"
+
+    second = start_game("")
+    expect_unlisted(second, "zebr")
+    second.type_text("+")
+    expect shows(second, "North reads zebr")
+  })
+}
+
+test "a removal leaves the rest of the file, whose words still count" with scenarios {
+  contents = "# zorb is mine\r\nZorb blick zorbs\r\nzorb# again\rzorb's ZORB"
+  scenarios.run(main.main, autostart: false, files: [("mine.txt", contents)], () => {
+    first = start_game()
+    first.type_text("zorb-")
+    expect shows(first, "\"zorb\" was removed")
+    expect read_file("mine.txt") == "# zorb is mine\r\n blick zorbs\r\n# again\rzorb's "
+    for game in [first, start_game()] {
+      for word in ["blick", "zorbs"] { expect_opens(game, word) }
+      expect_unlisted(game, "zorb")
+    }
+  })
+}
+
+test "- goes by the file as it is, and not as it was at the start" with scenarios {
+  (changed, left) = each(("zorb\nblick\n", "\nblick\n"), ("blick", "blick"))
+  scenarios.run(main.main, autostart: false, files: [("mine.txt", "zorb\n")], () => {
+    game = start_game()
+    write_file("mine.txt", changed)
+    game.type_text("zorb-")
+    expect shows(game, "\"zorb\" was removed") and read_file("mine.txt") == left
+    expect_unlisted(game, "zorb")
+  })
+}
+
+test "- keeps the word, and leaves a file alone that has become UTF-16" with scenarios {
+  contents = each_utf16_file()
+  scenarios.run(main.main, autostart: false, files: [("mine.txt", "zorb\n")], () => {
+    game = start_game()
+    write_file("mine.txt", contents)
+    game.type_text("zorb-")
+    expect shows(game, "\"zorb\" couldn't be removed")
+    expect screen_of(game).words().list().join(" ").contains("save it as UTF-8")  // It wraps.
+    expect read_file_bytes("mine.txt") == contents
+    expect_opens(game, "zorb")
+  })
+}

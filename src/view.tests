@@ -212,7 +212,8 @@ type Folders = List<(NamePart, Repeats)> where 1 <= it.size <= 12
 type WordSize = Int where 1 <= it <= 200
 type Columns = Int where 80 <= it <= 200
 
-test "a failed save shows its reason, however long the path and the word" (
+test "a failed save or removal shows its reason, however long the path and the word" (
+  is_removal: Bool,
   obstacle: Obstacle,
   folders: Folders,
   word_size: WordSize,
@@ -221,19 +222,28 @@ test "a failed save shows its reason, however long the path and the word" (
   folder = folders.map(((part, count)) => part.text.repeat(count)).join("/")
   file = "{folder}/mine.txt"
   if obstacle is not :no_folder { io.make_folders(system.any_path(folder)) }
+  word = "z".repeat(word_size)
   match obstacle {
     :no_folder => {}
     :folder => io.make_folders(system.any_path(file))
-    :full_disk => Fs.free_bytes = 0
+    :full_disk => {
+      if is_removal { io.save(system.any_path(file), "{word}\n") }
+      Fs.free_bytes = 0
+    }
     :utf16 => io.save(system.any_path(file), [0xff, 0xfe])
   }
 
-  (_, screen) = after("{"z".repeat(word_size)}+", (columns, 24), file: file)
-  message = screen.words().list().join(" ")
-  expect message.contains("couldn't be saved") and message.contains(obstacle.reason)
-  if word_size <= 30 {
-    expect message.contains("\"{"z".repeat(word_size)}\" couldn't be saved")
+  (key, verb) = if is_removal { ("-", "removed") } else { ("+", "saved") }
+  listed = if is_removal { Set.of(words.parse(word).words) } else { few_words }
+  (_, screen) = after("{word}{key}", (columns, 24), listed, file)
+  if is_removal and obstacle is :no_folder {
+    expect screen.contains("was removed")
+    return
   }
+
+  message = screen.words().list().join(" ")
+  expect message.contains("couldn't be {verb}") and message.contains(obstacle.reason)
+  if word_size <= 30 { expect message.contains("\"{word}\" couldn't be {verb}") }
 }
 
 test "Tab shows and hides the hints, and typing narrows them" {
@@ -461,6 +471,18 @@ test "a removed word stays in the river, which still counts toward the best" {
   expect screen.contains("South reads heartland") and not app.listed.has("heartland")
   expect pressed(app, "land ", (80, 24)).1.contains("9 letters · best 9")
   expect pressed(app, "{backspace} ", (80, 24)).1.contains("\"heartland\" isn't in the word list")
+}
+
+test "a word is removed if its file was deleted, but not if that was replaced by a folder" {
+  app = app_with_file("zorb\n")
+  io.remove("mine.txt")
+  expect pressed(app, "zorb-", (80, 24)).1.contains("\"zorb\" was removed")
+  expect pressed(app, "zorb- ", (80, 24)).1.contains("\"zorb\" isn't in the word list")
+  expect not io.exists("mine.txt")
+
+  io.make_folders("mine.txt")
+  expect_all(pressed(app, "zorb-", (80, 24)).1, ["\"zorb\" couldn't be removed", "it's a folder"])
+  expect pressed(app, "zorb- ", (80, 24)).1.contains("North reads zorb")
 }
 
 test "a paste ignores -" {

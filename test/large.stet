@@ -20,4 +20,7 @@ fn main() {
     ("\x7f", "10,001 letters"),
   ])
   if io.read_text(file) != own_words + "oxbow\n" { panic("the word file is wrong") }
+
+  game.play([("oxbow-", "was removed")])
+  if io.read_text(file) != own_words + "\n" { panic("the word wasn't removed") }
 }

@@ -1,4 +1,4 @@
-// Adds a word in a crossing, solves it and deals another, with a word file of 400,000.
+// Adds and removes a word in a crossing, solves it and deals another, with a word file of 400,000.
 import io
 import ./game
 
@@ -8,6 +8,8 @@ fn main() {
   game.play_heart_to_land([
     ("\t", "Shortest"),
     ("\theartland+", "1 word · par 2"),
+    ("\x7f-", "0 words · par 4"),
+    ("+", "1 word · par 2"),
     ("land ", "Solved in 2 words"),
     ("\x10", "To solve it"),
   ])
