@@ -58,8 +58,9 @@ pub type App {
     @best == old @best or (@best == some(@river) and length_of(@best) > length_of(old @best))
   }
   claim every method except [add_and_play, remove] { identical(@listed, old @listed) }
-  // A dropped river is kept for just as long as the new one has no word.
-  claim every method except [start_again] {
+  // A dropped river is kept for just as long as the new one has no word. `remove` only changes
+  // its par.
+  claim every method except [start_again, remove] {
     @dropped == if @river.north.is_empty() { old @dropped } else { none }
   }
   // A crossing's river always begins with its first word, and its par is for the list as it stands.
@@ -175,10 +176,13 @@ pub fn App.add_and_play(edit self, word: Word) {
 
 // Takes one of the player's own words off the list, unless a crossing would have no solution left.
 pub fn App.remove(edit self, word: Word) {
+  claim succeeds == (old self).can_remove(word)
+  claim if fails { identical(self, old self) } else { @is_without(word, old self) }
+
   if not @listed.has(word) { fail WhyKept.unlisted }
   if built_in.list().has(word) { fail WhyKept.built_in }
 
-  listed = @listed.filter(entry => entry != word)
+  listed = @listed_but(word)
   crossing = with_new_par(@crossing, listed, :crossing_needs_it)
   if edit @dropped is some(last) {
     last.crossing = with_new_par(last.crossing, listed, :dropped_needs_it)
@@ -186,6 +190,38 @@ pub fn App.remove(edit self, word: Word) {
 
   (@listed, @crossing, @hints) = (Frozen.of(listed), crossing, none)
   @warning = :removal(:removed)
+}
+
+fn App.listed_but(self, word: Word) -> WordList { @listed.filter(entry => entry != word) }
+
+pub spec fn App.can_remove(self, word: Word) -> Bool {
+  left = @listed_but(word)
+  @listed.has(word)
+    and not built_in.list().has(word)
+    and is_solvable(@crossing, left)
+    and is_solvable(@dropped?.crossing, left)
+}
+
+spec fn is_solvable(crossing: Crossing?, listed: WordList) -> Bool {
+  if crossing is some(puzzle) {
+    not rules.is_fewest(none, [puzzle.first], [], puzzle.goal, listed)
+  }
+}
+
+// The list has lost just this word, and all that was typed, played or dropped is as it was.
+pub spec fn App.is_without(self, word: Word, before: App) -> Bool {
+  (every entry: Word {
+    @listed.has(entry) == (entry != word and before.listed.has(entry))
+  })
+    and @sitting() == before.sitting()
+    and @best == before.best
+    and @dropped?.river == before.dropped?.river
+    and @dropped?.draft == before.dropped?.draft
+    and @dropped?.crossing?.goal == before.dropped?.crossing?.goal
+}
+
+pub spec fn App.differs_only_in_warning(self, before: App) -> Bool {
+  identical(self, App { ..before, warning: @warning })
 }
 
 fn with_new_par(crossing: Crossing?, listed: WordList, if_unsolvable: WhyKept) -> Crossing? {

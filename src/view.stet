@@ -126,6 +126,20 @@ fn add_word(edit app: App, place: own_words.Place) {
 
 // The game may refuse and the file may fail, so the word leaves a copy of the game first.
 fn remove_word(edit app: App, place: own_words.Place) {
+  // Only the draft leaves the file, and that's tried whenever the game can do without it.
+  claim before own_words.remove(_, gone) { gone == (old app).draft and (old app).can_remove(gone) }
+  claim if Word.of((old app).draft) is some(typed) and (old app).can_remove(typed) {
+    own_words.remove called
+  }
+
+  // The game loses the word, and says so, exactly when the file has lost it.
+  claim if not app.draft.is_empty() {
+    (app.warning is some(:removal(:removed))) == (own_words.remove returned _)
+  }
+
+  claim every own_words.remove(_, gone) returned _ { app.is_without(gone, old app) }
+  claim own_words.remove returned _ or app.differs_only_in_warning(old app)
+
   word = Word.of(app.draft) else return
   var without_word = copy app
   without_word.remove(word) catch reason {
