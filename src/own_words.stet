@@ -63,7 +63,20 @@ pub fn save(place: Place, word: Word) {
 
 // If this returns, the file doesn't have the word. A missing file stays missing.
 pub fn remove(place: Place, word: Word) {
+  claim never uses files except [io.update, load]
+  claim if succeeds {
+    (any io.update(path, _, _, _) returned _ { path.display() == place.file().display() })
+      or any load(_) returned loaded { not loaded.words.has(word) }
+  }
+
   io.update(place.file(), wait: 2s, found => {
+    claim fails == (found is none or word_format.is_refused(found else []))
+    claim if succeeds {
+      not word_format.is_refused(result)
+        and word_format.in_file(result)
+          == word_format.all_but(word_format.in_file(found else []), word)
+    }
+
     contents = found else fail io.error(place.file(), :missing)
     check_encoding(place, contents)
     words.without(contents, word)

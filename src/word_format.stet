@@ -1,5 +1,6 @@
 // Which words a word file holds, as README.md describes it, and why adding a line leaves them
 // alone. It's only for claims, and shares nothing with the code that reads or writes the file.
+part proofs/removal
 
 // Such a file isn't a word file at all, and mustn't be read as one or added to.
 pub spec fn is_refused(contents: [u8]) -> Bool {
@@ -29,6 +30,10 @@ pub spec fn among(entries: [List<u8>]) -> List<List<u8>> {
 
 spec fn is_word(entry: [u8]) -> Bool {
   entry.size > 0 and every letter in entry { letter is 'a'..='z' }
+}
+
+pub spec fn all_but(found: [List<u8>], word: [u8]) -> List<List<u8>> {
+  found.filter(other => other != word)
 }
 
 // Whether `added` is the word on a line of its own, when it's put after `text`.

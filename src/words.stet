@@ -60,9 +60,16 @@ const entry_ends = ascii_set_where(byte => byte.is_space() or byte == '#')
 // Takes out the letters of each entry that's read as this word, and keeps every other byte. It
 // works on bytes, since making a text of them would change any that aren't UTF-8.
 pub fn without(contents: [u8], word: Word) -> List<u8> {
+  claim word_format.in_file(result) == word_format.all_but(word_format.in_file(contents), word)
+  claim word_format.is_refused(contents) or not word_format.is_refused(result)
+
+  proof word_format.loses_just_the_word(contents, word)
   var rest = after_mark(after_mark(contents))  // as many as `lines_of` drops
   var kept = copy contents[..contents.size - rest.size], is_comment = false
   loop {
+    invariant kept + word_format.stripped(rest, word, is_comment)
+      == word_format.stripped_file(contents, word)
+
     entry = rest[..rest.find_in_or_end(entry_ends)]
     if is_comment or not entry.equals_no_case_ascii(word) { kept.extend(entry) }
 
