@@ -91,7 +91,6 @@ proof fn rest_loses_just_the_word(text: [u8], word: [u8], is_comment: Bool) {
   } else {
     (ending, rest) = (text[end], text[end + 1..])
     goes_on = is_comment_after(ending, is_comment)
-    prove text == entry + [ending] + rest
     first_entry_is_read(entry, ending, rest, is_comment)
     first_entry_is_read(kept, ending, stripped(rest, word, goes_on), is_comment)
     rest_loses_just_the_word(rest, word, goes_on)
@@ -108,7 +107,6 @@ proof fn file_is_read_as_bytes(contents: [u8]) {
   claim in_file(contents) == in_rest(unmarked(unmarked(contents)), false)
 
   repair_keeps_mark(contents)
-  repair_keeps_mark(unmarked(contents))
   repair_keeps_words(unmarked(unmarked(contents)), false)
 }
 
@@ -126,12 +124,10 @@ proof fn repair_keeps_words(text: [u8], is_comment: Bool) {
   entry = text[..end]
   repair_keeps_entry(entry)
   if end == text.size {
-    prove entry == text
     last_entry_is_read(text, is_comment)
     last_entry_is_read(text.utf8_lossy(), is_comment)
   } else {
     (ending, rest) = (text[end], text[end + 1..])
-    prove text == entry + [ending] + rest
     repair_splits_at_ascii(entry, ending, rest)
     first_entry_is_read(entry, ending, rest, is_comment)
     first_entry_is_read(entry.utf8_lossy(), ending, rest.utf8_lossy(), is_comment)
@@ -148,11 +144,8 @@ proof fn repair_splits_at_ascii(first: [u8], byte: u8, rest: [u8]) {
   whole = first + [byte] + rest
   utf8_lossy_step(whole)
   if first.size > 0 {
-    utf8_lossy_step(first)
     size = utf8_first_size(first)
-    prove utf8_whole(whole, 0) == utf8_whole(first, 0)
     prove utf8_first_size(whole) == size
-    prove whole[size..] == first[size..] + [byte] + rest
     repair_splits_at_ascii(first[size..], byte, rest)
   }
 }
@@ -162,19 +155,12 @@ proof fn repair_keeps_entry(entry: [u8]) {
   claim is_entry(entry.utf8_lossy()) and among([entry.utf8_lossy().bytes]) == among([entry])
 
   repair_keeps_ascii(entry)
-  if is_ascii(entry) {
-    utf8_ascii(entry)
-  } else {
-    words_are_ascii(entry)
-    words_are_ascii(entry.utf8_lossy())
-  }
+  if is_ascii(entry) { utf8_ascii(entry) }
 }
 
 spec fn is_ascii(text: [u8]) -> Bool {
   every byte in text { byte < 128 }
 }
-
-proof fn words_are_ascii(entry: [u8]) { claim is_ascii(entry) or among([entry]) == [] }
 
 proof fn repair_keeps_ascii(entry: [u8]) {
   require is_entry(entry)
@@ -194,7 +180,6 @@ proof fn first_entry_is_read(entry: [u8], ending: u8, rest: [u8], is_comment: Bo
     == in_entry(entry, is_comment) + in_rest(rest, is_comment_after(ending, is_comment))
 
   start = if is_comment { ['#'] + entry } else { entry }
-  prove in_rest(entry + [ending] + rest, is_comment) == on_lines(start + [ending] + rest)
   if ending is '\n' | '\r' {
     last_entry_is_read(entry, is_comment)
     line_ends(start, ending, rest)
@@ -225,8 +210,6 @@ proof fn last_entry_is_read(entry: [u8], is_comment: Bool) {
 proof fn one_entry(entry: [u8]) {
   require is_entry(entry)
   claim among(entry.word_list()) == among([entry])
-
-  if entry.size > 0 { prove entry.word_list() == [entry] }
 }
 
 spec fn first_line(text: [u8]) -> [u8] { text.parts('\n')[0].parts('\r')[0] }
@@ -249,8 +232,6 @@ proof fn first_part_grows(start: [u8], text: [u8], separator: u8) {
 
   spec parts = text.parts(separator)
   claim (start + text).parts(separator) == [start + parts[0]] + parts[1..]
-
-  prove (start + text).find_or_end(separator) == start.size + text.find_or_end(separator)
 }
 
 proof fn line_ends(line: [u8], ending: u8, rest: [u8]) {
@@ -275,9 +256,7 @@ proof fn entry_begins_line(entry: [u8], ending: u8, line: [u8]) {
 
   one_entry(entry)
   uncommented = (entry + [ending] + line).cut('#').0
-  if ending == '#' {
-    prove uncommented == entry
-  } else {
+  if ending != '#' {
     prove uncommented == entry + [ending] + line.cut('#').0
     space_ends_entry(entry, ending, line.cut('#').0)
   }
@@ -286,6 +265,4 @@ proof fn entry_begins_line(entry: [u8], ending: u8, line: [u8]) {
 proof fn space_ends_entry(entry: [u8], space: u8, rest: [u8]) {
   require is_entry(entry), ends_entry(space), space != '#'
   claim (entry + [space] + rest).word_list() == entry.word_list() + rest.word_list()
-
-  prove ([space] + rest).word_list() == rest.word_list()
 }
