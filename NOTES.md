@@ -34,7 +34,7 @@
 - Ctrl-H counts as Backspace and Ctrl-J as Enter, since those keys can arrive that way.
 - `+` only adds a word that fits. If the word can't be saved, the player is told, and it isn't added. At 80 columns or more the reason always shows. To make room, the path loses its start, and then a very long word its end.
 - What `-` says takes only the first row of the message, so it doesn't hide a dead end that the removal has made. A very long word loses its end. If my file can't be changed, that's shown as a failed save is.
-- `-` never makes a word file. A file that can be read but not changed only stops it if the word is there.
+- `-` never makes a word file. A read-only file or folder only stops it if the word is there. If the disk fails at the last step, I'm told of the failure and the word still counts, though the file may have lost it.
 - A missing word file counts as empty. One that can't be read stops the game from starting. If it's a symbolic link, words are read and saved where the link leads.
 - A word file that's refused stops the game from starting: it exits with 1, names the file and says to save it as UTF-8. If the file becomes so during play, `+` and `-` fail with that reason. Other bytes that aren't UTF-8 only cost the entry that they're in.
 - From 80 by 20 up, the screen shows the picture, the message, at least the latest line of each reading, the hints and the key help together. Below 23 rows, or 24 in a crossing, it leaves out the blank rows between them. A goal that's too long for its row loses its end, so that the count and par still show.
