@@ -58,31 +58,46 @@ You can edit the file, or paste a whole dictionary into it. Save it as UTF-8. A 
 
 ## What's proved
 
-For any word list and any moves:
-- Both banks spell the same letters as far as the shorter one reaches, share a word break only at the start and the finish, and never have the same reading.
-- A word is accepted exactly when it's listed and those rules would still hold. It goes on the bank that's behind, and a refused word leaves the river alone.
-- The game finds a dead end exactly when the river is unfinished and no listed word fits, even while you're typing letters that match. Letters that don't match, or a word that has just been refused, are reported ahead of it.
-- Taking back a word leaves the river just as it was before that word, and gives you the word to edit.
-- Typing or erasing a letter, filling in and clearing leave the river alone. A word that's refused stays where you typed it. Starting again empties the river and what you've typed.
-- Undoing a new start gives you just the river, the letters and any crossing that you had. A dropped river is kept until a word is played in the new one or a crossing is dealt, and no longer, however often you start again.
-- A paste types its letters and plays a word at each space, tab or line break, as far as its first refused word. Anything else in it is ignored, even `+` and `-`.
-- The best river is the longest that you've finished, or the earlier of two that tie.
-- `+` only adds a word that fits and isn't listed, and only after its save has succeeded. The word is then played.
-- Only `-` takes a word off the list. It tries exactly when what's typed is listed, isn't built in, and isn't needed to solve the crossing or a dropped one. The game loses the word, and reports that, exactly when removing it from your file has succeeded. The other words, the river, what's typed and the best stay as they were. If it isn't removed, only the message changes.
-- Adding a word keeps all that your file held, and the game reads it back as the same words followed by the new one. After a removal, it reads back as the same words without that one. A game starts with exactly the built-in words and those that it read from your file.
-- A word file is refused for what it holds exactly when it begins with FF FE or FE FF, or has a zero byte. No word is read from such a file, `+` and `-` make no new contents for it, and neither ever turns a file into one.
-- A crossing can be solved in exactly par words, and never in fewer, with your list as it stands. That still holds after `+` and `-`, and after a crossing is brought back. A word that you played and then removed isn't on that list, so it can take you under par.
-- A crossing's river always begins with its first word. The rules in this list hold there too, except that this word can't be taken back. The game finds it solved exactly when the river is finished and a bank ends in the goal.
-- Two words make a crossing exactly when both are listed and there's a solution.
-- A dealt crossing has two different built-in words of four to eight letters and a par of 3 to 6, and isn't the one that you had. Dealing clears what's typed and forgets a dropped river, but never replaces an unfinished river that has a word of yours. That it finds a crossing whenever there is one is only tested.
-- A paste doesn't wait for new hints after each of its words.
-- Scrolling chooses a stretch of the river that has the cursor's place in it, if there's room for one letter.
+These hold for any word list and any moves.
 
-The proofs stop at the keyboard, the screen and the disk. These are only tested:
-- **Which key does what, and the messages.** Generated keys are played against a model of the whole sitting, which checks the river, the draft, the best, a crossing's count and par, the file and the screen after each step. That includes showing a dead end, whose message also gives way to a warning about your file, and the offer to bring a river back.
+**The river**
+- Both banks spell the same letters as far as the shorter one reaches, share a word break only at the start and the finish, and never have the same reading.
+- A word is accepted exactly when it's listed and those rules would still hold. It goes on the bank that's behind. A refused word stays where you typed it, and leaves the river alone.
+- The game finds a dead end exactly when the river is unfinished and no listed word fits. If your letters don't match, or your word has just been refused, it reports that instead.
+- Taking back a word leaves the river just as it was before that word, and gives you the word to edit.
+- Starting a new river clears the river and what you've typed. Undoing that gives you just the river, the letters and any crossing that you had. You can undo it until you play a word or deal a crossing, even if you started again twice.
+- The best river is the longest that you've finished, or the earlier of two that tie.
+
+**Typing**
+- Typing or erasing a letter, filling in the letters that stick out and clearing what's typed leave the river alone.
+- A paste types its letters and plays a word at each space, tab or line break, as far as its first refused word. Anything else in it is ignored, even `+` and `-`. It doesn't wait for new hints after each word.
+- When the river scrolls, the part that's chosen for the screen includes the place where you're typing, if there's room for one letter.
+
+**Your own words**
+- A game starts with exactly the built-in words and those that it read from your file.
+- `+` only adds a word that fits and isn't listed, and only once it's saved. The word is then played.
+- Only `-` takes a word off the list. It tries to take the word out of your file exactly when it's listed, isn't built in, and isn't needed to solve your crossing or one that you could bring back.
+- The game drops that word, and says so, exactly when taking it out of your file has succeeded. The other words, the river, what's typed and the best stay as they were. If the word isn't removed, nothing in the game changes but the message.
+- What `+` writes is all that your file held, and reads back as the same words followed by the new one. What `-` writes reads back as the same words without the removed one.
+- A word file is refused as UTF-16 exactly when it begins with the bytes FF FE or FE FF, or has a zero byte. No word is read from such a file. `+` and `-` make no new contents for it, and never turn a good file into one.
+
+**Crossings**
+- Two words make a crossing exactly when both are listed and there's a solution.
+- From its first word, a crossing can be solved in exactly par words, and never in fewer, with your list as it stands. That still holds after `+` and `-`, and after a crossing is brought back. A word that you played and then removed isn't on that list, so it can take you under par.
+- A crossing's river always begins with its first word, which can't be taken back. All the other rules above hold there too.
+- The game finds a crossing solved exactly when the river is finished and the goal is a bank's last word.
+- A dealt crossing has two different built-in words of four to eight letters and a par of 3 to 6, and isn't the one that you're in. Dealing clears what's typed, but never replaces an unfinished river in which you've played a word.
+
+The proofs stop at the keyboard, the screen and the disk, and two things there can cost you a word. If your terminal doesn't mark a paste as one, the game takes it for typing, so a `-` in it can remove a word. And if the disk fails at the last step of a removal, you're told that it failed, but your file may have lost the word.
+
+These are only tested:
+- **Which key does what, and the messages.** Generated keys are played against a model of the whole game, which checks the river, what's typed, the best, a crossing's count and score, the file and the screen after each step. That includes the offer to bring a river back, and a dead end's message, which a failed save or removal hides.
+- **That `+` and `-` work when they should.** `+` adds any unlisted word that fits, and neither fails on a good file.
+- **That a deal finds a crossing** whenever there is one.
 - **That it all fits** from 80 by 20 up, and that a failed save or removal shows its reason, on generated rivers, paths and widths.
 - **The picture and the two readings.** Every cell of the picture is compared with a model, on generated rivers that scroll, at widths from 9 to 140 columns. Colors aren't checked.
-- **That the disk keeps what was saved or removed,** with power cuts, a failing disk and several changes at once. So are keeping every other byte when a word is removed, leaving a refused file as it was, finding your file, even through a link, and reporting the lines whose entries were skipped.
+- **That the disk keeps what was saved or removed,** with power cuts, a failing disk and several changes at once.
+- **How your file is handled.** A removal keeps every other byte, a refused file is left as it was, your file is found even through a link, and skipped entries are reported.
 - **The hints,** against a model that tries every word, and that those on the screen are for the river as it stands.
 - **`--from` and `--to`,** what's printed on quitting, that sittings get different deals, and that a deal or a move with hints averages under half a second on the built-in list.
 
