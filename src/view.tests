@@ -25,7 +25,7 @@ fn after(
 
 fn pressed(take app: App, keys: Str, size: (Int, Int), file: Str = "mine.txt") -> (App, Text) {
   var session = ui.Session.new(size)
-  session.send_keys(keys)
+  session.send_keys(keys, uses_alt: false)
   frame = session.render((edit provider) => with ui.View = edit provider {
     show(edit app, :named(system.any_path(file)))
   })
@@ -546,4 +546,21 @@ test "a crossing's first word can be removed, and stays in the river" {
   expect pressed(app, "oxbow-{backspace.repeat(6)}ox bow ", (80, 20)).1
     .contains("Solved in 2 words, which is par")
   expect io.read_text("mine.txt") == "\n"
+}
+
+test "a hyphen removes nothing, and - only removes a word at its second press" {
+  (typed, _) = pressed(app_with_file("re zorb\n"), "re-enter", (80, 24))
+  expect typed.draft == "reenter" and io.read_text("mine.txt") == "re zorb\n"
+
+  question = "\"zorb\" is one of your words. To remove it, press - again."
+  (asked, screen) = pressed(typed, "{escape}zorb-", (80, 24))
+  expect screen.contains("{question}\n North begins")
+
+  (withdrawn, hinted) = pressed(asked, "\t", (80, 24))
+  expect hinted.contains("Flows on") and not hinted.contains(question)
+
+  (asked_again, second_screen) = pressed(withdrawn, "-", (80, 24))
+  expect second_screen.contains(question) and io.read_text("mine.txt") == "re zorb\n"
+  expect pressed(asked_again, "-", (80, 24)).1.contains("\"zorb\" was removed")
+  expect io.read_text("mine.txt") == "re \n"
 }
