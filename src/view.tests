@@ -564,3 +564,25 @@ test "a hyphen removes nothing, and - only removes a word at its second press" {
   expect pressed(asked_again, "-", (80, 24)).1.contains("\"zorb\" was removed")
   expect io.read_text("mine.txt") == "re \n"
 }
+
+// Every key of one byte, some longer ones that the game uses or doesn't know, and some pastes.
+fn each_key() -> Text {
+  sequences = ["[C", "[D", "[A", "[Z", "[3~", "OP", "OM", "[1;5C", "[E", "[99~"]
+  each(
+    List.filled_by(128, code => "{Char(u8(code))}")
+      + sequences.map(rest => "\x1b{rest}")
+      + ["", "-", "--", "- ", "s"].map(text => "\x1b[200~{text}\x1b[201~")
+      + ["é", "–"]
+  )
+}
+
+test "whatever else is pressed, a word only leaves the file at two presses of - in a row" {
+  other = each_key()
+  (typed, _) = after("zorb", listed: Set.of(words.parse("zor zorb zorbs").words))
+  for keys in [other + other, "{other}-", "-{other}", "-{other}-", "-{other}{backspace}-"] {
+    io.save("mine.txt", "zor zorb zorbs\n")
+    _ = pressed(typed, keys, (80, 24))
+    expect io.read_text("mine.txt")
+      == if other == "-" { "zor  zorbs\n" } else { "zor zorb zorbs\n" }
+  }
+}
