@@ -18,7 +18,7 @@
 11. I'm told "Solved" exactly when the river is finished and a bank ends in the goal. The river always begins with the given word.
 12. Every rule of an ordinary river holds in a crossing, except that its first word stays.
 13. A word that I've removed stops counting at once, and the next time I play. Removing it neither loses nor adds any other word.
-14. I'm told that a word was removed only once it's gone from my file.
+14. A word leaves my file only when I press `-` twice in a row on it, and I'm told that it was removed only once it's gone.
 
 ## Other rules
 - North opens. South can't answer with the same word, so an opening word that only itself would match is a dead end.
@@ -34,6 +34,7 @@
 - Ctrl-H counts as Backspace and Ctrl-J as Enter, since those keys can arrive that way.
 - `+` only adds a word that fits. If the word can't be saved, the player is told, and it isn't added. At 80 columns or more the reason always shows. To make room, the path loses its start, and then a very long word its end.
 - What `-` says takes only the first row of the message, so it doesn't hide a dead end that the removal has made. A very long word loses its end. If my file can't be changed, that's shown as a failed save is.
+- Even a key that has no job withdraws `-`'s question, but waiting or resizing doesn't. A message that the question replaced doesn't come back.
 - `-` never makes a word file. A read-only file or folder only stops it if the word is there. If the disk fails at the last step, I'm told of the failure and the word still counts, though the file may have lost it.
 - A missing word file counts as empty. One that can't be read stops the game from starting. If it's a symbolic link, words are read and saved where the link leads.
 - A word file that's refused stops the game from starting: it exits with 1, names the file and says to save it as UTF-8. If the file becomes so during play, `+` and `-` fail with that reason. Other bytes that aren't UTF-8 only cost the entry that they're in.

@@ -27,7 +27,7 @@ Type `no not table able` for a first river, or `he heart artist is tone one` for
 | Esc | Clears what you've typed |
 | Tab | Shows or hides hints |
 | + | Adds what you've typed to the word list, and plays it |
-| - | Removes what you've typed from your own words |
+| - | Pressed twice, removes what you've typed from your own words |
 | Ctrl-N | Starts a new river. The last one can be brought back until you play a word or deal |
 | Ctrl-P | Deals a crossing, which is a puzzle with a goal and a par |
 | Ctrl-Q | Quits, and prints your longest river |
@@ -52,7 +52,7 @@ The built-in list has about 16,900 everyday English words, written for this game
 
     tmp/main --words mine.txt
 
-To remove one of your words, type it and press `-`. It needn't fit, and it stays wherever you've already played it. Only its letters go from the file. Built-in words can't be removed. Nor can one that a crossing can't be solved without, until you've left that crossing and played a word or dealt another.
+To remove one of your words, type it and press `-` twice. The first press only asks, and any other key or a paste withdraws the question. The word needn't fit, and it stays wherever you've already played it. Only its letters go from the file. Built-in words can't be removed. Nor can one that a crossing can't be solved without, until you've left that crossing and played a word or dealt another.
 
 You can edit the file, or paste a whole dictionary into it. Save it as UTF-8. A file that looks like UTF-16, because it begins with the bytes FF FE or FE FF or has a zero byte, is refused and left as it is. Words are separated by spaces or line breaks, and `#` begins a comment. A line ends at LF, CR LF or a lone CR, in any mix. An entry with anything but the letters a to z is skipped, and the game says so. With 400,000 words, hints take two to four seconds for each move or paste. So does working out par, at the start or after `+` or `-`, and a deal may take a few times as long.
 
@@ -76,7 +76,7 @@ These hold for any word list and any moves.
 **Your own words**
 - A game starts with exactly the built-in words and those that it read from your file.
 - `+` only adds a word that fits and isn't listed, and only once it's saved. The word is then played.
-- Only `-` takes a word off the list. It tries to take the word out of your file exactly when it's listed, isn't built in, and isn't needed to solve your crossing or one that you could bring back.
+- Only `-` takes a word off the list. A word can go exactly when it's listed, isn't built in, and isn't needed to solve your crossing or one that you could bring back. For such a word, `-` tries your file if its question is open, and otherwise only asks.
 - The game drops that word, and says so, exactly when taking it out of your file has succeeded. The other words, the river, what's typed and the best stay as they were. If the word isn't removed, nothing in the game changes but the message.
 - What `+` writes is all that your file held, and reads back as the same words followed by the new one. What `-` writes reads back as the same words without the removed one.
 - A word file is refused as UTF-16 exactly when it begins with the bytes FF FE or FE FF, or has a zero byte. No word is read from such a file. `+` and `-` make no new contents for it, and never turn a good file into one.
@@ -88,10 +88,11 @@ These hold for any word list and any moves.
 - The game finds a crossing solved exactly when the river is finished and the goal is a bank's last word.
 - A dealt crossing has two different built-in words of four to eight letters and a par of 3 to 6, and isn't the one that you're in. Dealing clears what's typed, but never replaces an unfinished river in which you've played a word.
 
-The proofs stop at the keyboard, the screen and the disk, and two things there can cost you a word. If your terminal doesn't mark a paste as one, the game takes it for typing, so a `-` in it can remove a word. And if the disk fails at the last step of a removal, you're told that it failed, but your file may have lost the word.
+The proofs stop at the keyboard, the screen and the disk, and two things there can cost you a word. Two hyphens in a row can remove a word, even in a paste, if your terminal doesn't mark it as one. And if the disk fails at the last step of a removal, you're told that it failed, but your file may have lost the word.
 
 These are only tested:
 - **Which key does what, and the messages.** Generated keys are played against a model of the whole game, which checks the river, what's typed, the best, a crossing's count and score, the file and the screen after each step. That includes the offer to bring a river back, and a dead end's message, which a failed save or removal hides.
+- **That any other key, or a paste, withdraws `-`'s question,** even a key that the game doesn't know.
 - **That `+` and `-` work when they should.** `+` adds any unlisted word that fits, and neither fails on a good file.
 - **That a deal finds a crossing** whenever there is one.
 - **That it all fits** from 80 by 20 up, and that a failed save or removal shows its reason, on generated rivers, paths and widths.

@@ -18,7 +18,7 @@ pub type Warning =
 
 pub type Undealt = mid_river | none_left
 
-pub type Removal = removed | kept(WhyKept) | unsaved(io.Error)
+pub type Removal = asked | removed | kept(WhyKept) | unsaved(io.Error)
 
 pub type WhyKept = built_in | unlisted | crossing_needs_it | dropped_needs_it
 
@@ -190,6 +190,15 @@ pub fn App.remove(edit self, word: Word) {
 
   (@listed, @crossing, @hints) = (Frozen.of(listed), crossing, none)
   @warning = :removal(:removed)
+}
+
+// The player has been asked whether to remove the draft, and has pressed nothing since.
+pub fn App.is_asking(self) -> Bool { @warning is some(:removal(:asked)) }
+
+pub fn App.withdraw_question(edit self) {
+  claim not @is_asking() and @differs_only_in_warning(old self)
+
+  if @is_asking() { @warning = none }
 }
 
 fn App.listed_but(self, word: Word) -> WordList { @listed.filter(entry => entry != word) }

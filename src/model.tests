@@ -183,6 +183,11 @@ pub fn Model.add_word(edit self, can_save: Bool) {
 }
 
 pub const file_failed = "couldn't be removed"
+const question = "is one of your words. To remove it, press - again."
+
+pub fn Model.withdraw_question(edit self) {
+  if @removal == question { @removal = none }
+}
 
 pub fn Model.remove_word(edit self, built_in: [Text], can_save: Bool) {
   if @draft.is_empty() { return }
@@ -196,6 +201,8 @@ pub fn Model.remove_word(edit self, built_in: [Text], can_save: Bool) {
     @removal = "stays: this crossing"
   } else if @dropped is some((moves, _, goal)) and is_unsolvable(moves, goal, left) {
     @removal = "stays: the crossing that you left"
+  } else if @removal != question {
+    @removal = question
   } else if @saved.has(@draft) and not can_save {
     @removal = file_failed
   } else {

@@ -381,7 +381,7 @@ fn expect_unlisted(game: HostProcess, word: Str) {
 test "a removed word is refused now and the next time, until it's added again" with scenarios {
   scenarios.run(main.main, autostart: false, settings: ["HOME=/home/ann"], () => {
     first = start_game("")
-    first.type_text("zebr+\x7f-")
+    first.type_text("zebr+\x7f--")
     expect shows(first, "\"zebr\" was removed") and shows(first, "North ▸ z e b r")
     first.type_text(" ")
     expect shows(first, "\"zebr\" isn't in the word list")
@@ -399,7 +399,7 @@ test "a removal leaves the rest of the file, whose words still count" with scena
   contents = "# zorb is mine\r\nZorb blick zorbs\r\nzorb# again\rzorb's ZORB"
   scenarios.run(main.main, autostart: false, files: [("mine.txt", contents)], () => {
     first = start_game()
-    first.type_text("zorb-")
+    first.type_text("zorb--")
     expect shows(first, "\"zorb\" was removed")
     expect read_file("mine.txt") == "# zorb is mine\r\n blick zorbs\r\n# again\rzorb's "
     for game in [first, start_game()] {
@@ -414,7 +414,7 @@ test "- goes by the file as it is, and not as it was at the start" with scenario
   scenarios.run(main.main, autostart: false, files: [("mine.txt", "zorb\n")], () => {
     game = start_game()
     write_file("mine.txt", changed)
-    game.type_text("zorb-")
+    game.type_text("zorb--")
     expect shows(game, "\"zorb\" was removed") and read_file("mine.txt") == left
     expect_unlisted(game, "zorb")
   })
@@ -425,7 +425,7 @@ test "- keeps the word, and leaves a file alone that has become UTF-16" with sce
   scenarios.run(main.main, autostart: false, files: [("mine.txt", "zorb\n")], () => {
     game = start_game()
     write_file("mine.txt", contents)
-    game.type_text("zorb-")
+    game.type_text("zorb--")
     expect shows(game, "\"zorb\" couldn't be removed")
     expect screen_of(game).words().list().join(" ").contains("save it as UTF-8")  // It wraps.
     expect read_file_bytes("mine.txt") == contents

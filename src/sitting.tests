@@ -59,10 +59,12 @@ type Step =
   | hold_backspace  // Presses it eight times.
   | escape
   | right(Right)
+  | left  // The game has no use for it.
   | tab
   | plus(can_save: Bool)
   | minus(can_save: Bool)
-  | remove_listed(u8, can_save: Bool)  // Clears the draft, types a listed word and presses -.
+  | ask_about_listed(u8)  // Clears the draft, types a listed word and presses -.
+  | remove_listed(u8, can_save: Bool)  // Does that, and presses - again.
   | edit_file  // Writes every listed word to the file, behind the game's back.
   | ctrl_n
   | ctrl_p
@@ -115,6 +117,7 @@ fn Game.take_step(edit self, step: Step) {
       @model.fill_in()
       key.code
     }
+    :left => "\x1b[D"
     :tab => {
       @model.shows_hints = not @model.shows_hints
       "\t"
@@ -129,12 +132,16 @@ fn Game.take_step(edit self, step: Step) {
       @model.remove_word(built_in_words, can_save)
       "-"
     }
-    :remove_listed(choice, can_save) => {
+    :ask_about_listed(choice) => {
       if @model.listed.is_empty() { return }
       word = copy @model.listed[Int(choice) % @model.listed.size]
       @model.retype("")
       @model.paste(word)
       _ = @press("\x1b{word}")
+      return @take_step(:minus(can_save: true))
+    }
+    :remove_listed(choice, can_save) => {
+      @take_step(:ask_about_listed(choice))
       return @take_step(:minus(can_save))
     }
     :edit_file => {
@@ -160,6 +167,7 @@ fn Game.take_step(edit self, step: Step) {
     }
   }
 
+  if keys is not "" | "-" { @model.withdraw_question() }
   @press_and_compare(keys)
 }
 

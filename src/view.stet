@@ -81,6 +81,13 @@ fn gap_for(app: App, rows: Size) -> Size {
 }
 
 fn handle_keys(edit app: App, place: own_words.Place) {
+  // This has to come first. Unlike `intercept_keys`, it also sees the keys that have no name.
+  ui.on_event(event => {
+    is_from_player = event is :key(_, _) | :unknown(_) | :paste(_)
+    if is_from_player and event is not :key(:char('-'), :plain) { app.withdraw_question() }
+    false
+  })
+
   if ui.is_pressed(:enter, help: "play") { app.play_draft() }
   if ui.is_pressed(:backspace, help: "undo") { app.erase() }
   if ui.is_pressed(:tab, help: "hints") { app.toggle_hints() }
@@ -126,10 +133,16 @@ fn add_word(edit app: App, place: own_words.Place) {
 
 // The game may refuse and the file may fail, so the word leaves a copy of the game first.
 fn remove_word(edit app: App, place: own_words.Place) {
-  // Only the draft leaves the file, and that's tried whenever the game can do without it.
-  claim before own_words.remove(_, gone) { gone == (old app).draft and (old app).can_remove(gone) }
-  claim if Word.of((old app).draft) is some(typed) and (old app).can_remove(typed) {
-    own_words.remove called
+  // Only the draft leaves the file, and only once the player has been asked.
+  claim before own_words.remove(_, gone) {
+    (old app).is_asking() and gone == (old app).draft and (old app).can_remove(gone)
+  }
+
+  // If the game can do without the word, one press asks and the next tries the file.
+  spec is_removable = Word.of((old app).draft) is some(typed) and (old app).can_remove(typed)
+  claim if is_removable and (old app).is_asking() { own_words.remove called }
+  claim if not app.draft.is_empty() {
+    app.is_asking() == (is_removable and not (old app).is_asking())
   }
 
   // The game loses the word, and says so, exactly when the file has lost it.
@@ -144,6 +157,11 @@ fn remove_word(edit app: App, place: own_words.Place) {
   var without_word = copy app
   without_word.remove(word) catch reason {
     app.warning = :removal(:kept(reason))
+    return
+  }
+
+  if not app.is_asking() {
+    app.warning = :removal(:asked)
     return
   }
 
@@ -306,7 +324,7 @@ fn message(app: App) {
   })
 
   // Asking for a deal or a removal mustn't hide a dead end or a solution.
-  if warning is :undealt(_) | :removal(:removed | :kept(_)) {
+  if warning is :undealt(_) | :removal(:asked | :removed | :kept(_)) {
     ui.column(height: :fill, () => status_line(app))
   }
 }
@@ -314,6 +332,7 @@ fn message(app: App) {
 fn removal_message(word: Str, removal: Removal) {
   height = if removal is :unsaved(_) { message_height } else { 1 }
   ui.with_size(height: :fixed(height), (columns, _) => match removal {
+    :asked => row_about(word, "is one of your words. To remove it, press - again.", columns)
     :removed => row_about(word, "was removed from your words.", columns)
     :kept(reason) => row_about(word, why_kept(reason), columns)
     :unsaved(failure) => failed_change(word, "removed", failure, columns)

@@ -233,7 +233,7 @@ test "a failed save or removal shows its reason, however long the path and the w
     :utf16 => io.save(system.any_path(file), [0xff, 0xfe])
   }
 
-  (key, verb) = if is_removal { ("-", "removed") } else { ("+", "saved") }
+  (key, verb) = if is_removal { ("--", "removed") } else { ("+", "saved") }
   listed = if is_removal { Set.of(words.parse(word).words) } else { few_words }
   (_, screen) = after("{word}{key}", (columns, 24), listed, file)
   if is_removal and obstacle is :no_folder {
@@ -448,7 +448,7 @@ test "a removed word leaves the hints, whether or not it fits, and it all shows 
   (hinted, hint) = pressed(app_with_file("heartland blick\n"), "heart \theartland", (80, 20))
   expect hint.contains("Flows on    heartland\n")
 
-  (app, screen) = pressed(hinted, "-", (80, 20))
+  (app, screen) = pressed(hinted, "--", (80, 20))
   expect_all(screen, [
     "North  │h e a r t│",
     "South ▸ h e a r t l a n d",
@@ -461,13 +461,13 @@ test "a removed word leaves the hints, whether or not it fits, and it all shows 
   ])
 
   (cleared, _) = pressed(app, escape, (80, 20))
-  expect pressed(cleared, "blick-", (80, 20)).1.contains("\"blick\" was removed")
+  expect pressed(cleared, "blick--", (80, 20)).1.contains("\"blick\" was removed")
   expect io.read_text("mine.txt") == " \n"
 }
 
 test "a removed word stays in the river, which still counts toward the best" {
   (app, screen) =
-    pressed(app_with_file("heartland\n"), "heart heartland heartland-{escape}", (80, 24))
+    pressed(app_with_file("heartland\n"), "heart heartland heartland--{escape}", (80, 24))
   expect screen.contains("South reads heartland") and not app.listed.has("heartland")
   expect pressed(app, "land ", (80, 24)).1.contains("9 letters · best 9")
   expect pressed(app, "{backspace} ", (80, 24)).1.contains("\"heartland\" isn't in the word list")
@@ -476,23 +476,24 @@ test "a removed word stays in the river, which still counts toward the best" {
 test "a word is removed if its file was deleted, but not if that was replaced by a folder" {
   app = app_with_file("zorb\n")
   io.remove("mine.txt")
-  expect pressed(app, "zorb-", (80, 24)).1.contains("\"zorb\" was removed")
-  expect pressed(app, "zorb- ", (80, 24)).1.contains("\"zorb\" isn't in the word list")
+  expect pressed(app, "zorb--", (80, 24)).1.contains("\"zorb\" was removed")
+  expect pressed(app, "zorb-- ", (80, 24)).1.contains("\"zorb\" isn't in the word list")
   expect not io.exists("mine.txt")
 
   io.make_folders("mine.txt")
-  expect_all(pressed(app, "zorb-", (80, 24)).1, ["\"zorb\" couldn't be removed", "it's a folder"])
-  expect pressed(app, "zorb- ", (80, 24)).1.contains("North reads zorb")
+  expect_all(pressed(app, "zorb--", (80, 24)).1, ["\"zorb\" couldn't be removed", "it's a folder"])
+  expect pressed(app, "zorb-- ", (80, 24)).1.contains("North reads zorb")
 }
 
-test "a paste ignores -" {
-  (_, screen) = pressed(app_with_file("zorb\n"), "\x1b[200~zorb- \x1b[201~", (80, 24))
+test "Space plays a word that - has asked about, and a paste ignores -" {
+  keys = each("zorb- ", "\x1b[200~zorb- \x1b[201~", "\x1b[200~zorb-- \x1b[201~")
+  (_, screen) = pressed(app_with_file("zorb\n"), keys, (80, 24))
   expect screen.contains("North reads zorb") and io.read_text("mine.txt") == "zorb\n"
 }
 
 test "what - says lasts until the draft is changed or tried" {
   (word, news) = each(("zorb", "was removed"), ("heart", "is built in"), ("blick", "isn't listed"))
-  (app, _) = pressed(app_with_file("zorb\n"), "a{word}+a {word}-", (80, 24))
+  (app, _) = pressed(app_with_file("zorb\n"), "a{word}+a {word}--", (80, 24))
   expect pressed(app, "\t{right},", (80, 24)).1.contains(news)
   for key in ["s", backspace, escape, " ", "\r", ctrl_n] {
     expect not pressed(app, key, (80, 24)).1.contains(news)
@@ -501,7 +502,7 @@ test "what - says lasts until the draft is changed or tried" {
 
 test "a dead end that a removal makes is told at once, however long the word" {
   word = "z".repeat(each(4, 200))
-  expect_all(pressed(app_with_file("azz {word}"), "azz a {word}-", (80, 20)).1, [
+  expect_all(pressed(app_with_file("azz {word}"), "azz a {word}--", (80, 20)).1, [
     "\"zzzz",
     "\" was removed",
     "Dead end: no listed word carries on from \"zz\"",
@@ -517,13 +518,13 @@ fn crossing_with_file(contents: Str, from: Str, to: Str) -> App {
 test "par rises as soon as - closes the shortest way, even in a dropped crossing" {
   app = crossing_with_file("heartland\n", "heart", "land")
   expect pressed(app, "", (80, 20)).1.contains(" 0 words · par 2")
-  keys = each("heartland-", "{ctrl_n}heartland-{backspace.repeat(10)}")
+  keys = each("heartland--", "{ctrl_n}heartland--{backspace.repeat(10)}")
   expect pressed(app, keys, (80, 20)).1.contains(" 0 words · par 4")
 }
 
 test "a word that was played and then removed can solve a crossing under par" {
   app = crossing_with_file("heartland\n", "heart", "land")
-  expect_all(pressed(app, "heartland heartland-{backspace.repeat(9)}land ", (80, 20)).1, [
+  expect_all(pressed(app, "heartland heartland--{backspace.repeat(9)}land ", (80, 20)).1, [
     " 2 words · par 4",
     "Solved in 2 words, which is 2 under par, with a removed word!",
     "Ctrl-P deals another crossing.",
@@ -538,12 +539,12 @@ test "a word stays for as long as a crossing can't be solved without it" {
   expect pressed(app, "{ctrl_n}{word}-", (80, 20)).1
     .contains("\"{word}\" stays: the crossing that you left still needs it")
   expect io.read_text("mine.txt") == "heartzzz zzz\n"
-  expect pressed(app, "{ctrl_n}no {word}-", (80, 20)).1.contains("\"{word}\" was removed")
+  expect pressed(app, "{ctrl_n}no {word}--", (80, 20)).1.contains("\"{word}\" was removed")
 }
 
 test "a crossing's first word can be removed, and stays in the river" {
   app = crossing_with_file("oxbow\n", "oxbow", each("bow", "oxbow"))
-  expect pressed(app, "oxbow-{backspace.repeat(6)}ox bow ", (80, 20)).1
+  expect pressed(app, "oxbow--{backspace.repeat(6)}ox bow ", (80, 20)).1
     .contains("Solved in 2 words, which is par")
   expect io.read_text("mine.txt") == "\n"
 }
@@ -563,6 +564,27 @@ test "a hyphen removes nothing, and - only removes a word at its second press" {
   expect second_screen.contains(question) and io.read_text("mine.txt") == "re zorb\n"
   expect pressed(asked_again, "-", (80, 24)).1.contains("\"zorb\" was removed")
   expect io.read_text("mine.txt") == "re \n"
+}
+
+test "trouble with the file shows at the second press, and another - asks afresh" {
+  app = app_with_file("zorb\n")
+  Fs.free_bytes = 0
+  expect pressed(app, each("zorb-", "zorb---"), (80, 24)).1.contains("press - again")
+  expect pressed(app, "zorb--", (80, 24)).1.contains("\"zorb\" couldn't be removed")
+}
+
+test "the question outlasts the ripples and a resize" {
+  var (app, _) = pressed(app_with_file("zorb\n"), "zorb-", (80, 24))
+  var session = ui.Session.new((80, 24))
+  for rows in 20..24 {
+    session.advance(1s)
+    session.resize((80, rows))
+    frame = session.render((edit provider) => with ui.View = edit provider {
+      show(edit app, :named("mine.txt"))
+    })
+
+    expect frame.text().contains("press - again")
+  }
 }
 
 // Every key of one byte, some longer ones that the game uses or doesn't know, and some pastes.

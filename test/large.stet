@@ -21,6 +21,6 @@ fn main() {
   ])
   if io.read_text(file) != own_words + "oxbow\n" { panic("the word file is wrong") }
 
-  game.play([("oxbow-", "was removed")])
+  game.play([("oxbow--", "was removed")])
   if io.read_text(file) != own_words + "\n" { panic("the word wasn't removed") }
 }

@@ -8,7 +8,8 @@ fn main() {
   game.play_heart_to_land([
     ("\t", "Shortest"),
     ("\theartland+", "1 word · par 2"),
-    ("\x7f-", "0 words · par 4"),
+    ("\x7f-", "press - again"),
+    ("-", "0 words · par 4"),
     ("+", "1 word · par 2"),
     ("land ", "Solved in 2 words"),
     ("\x10", "To solve it"),

@@ -39,7 +39,7 @@ fn play_through_link(home: Home, depth: Int, has_file: Bool) {
   )
   if io.read_text(path_of(target)) != before + "oxbow\n" { panic("the linked file is wrong") }
 
-  game.play([("oxbow-", "was removed")], home)
+  game.play([("oxbow--", "was removed")], home)
   if io.read_text(path_of(target)) != before + "\n" { panic("the linked file kept its word") }
 
   io.remove_tree("data")
