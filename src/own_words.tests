@@ -432,3 +432,16 @@ test "- keeps the word, and leaves a file alone that has become UTF-16" with sce
     expect_opens(game, "zorb")
   })
 }
+
+test "a crossing's first word stays, so the options that are printed start it again"
+    with scenarios {
+  scenarios.run(main.main, autostart: false, files: [("mine.txt", "heartland\n")], () => {
+    options = "--from heartland --to land"
+    game = start_game("--words mine.txt {options}")
+    game.type_text("heartland--")
+    expect shows(game, "\"heartland\" stays: it's in this crossing's river.")
+    game.type_text("\x11")
+    expect game.wait_for_exit(1s) == 0 and shows(game, "To share this crossing: {options}")
+    expect shows(start_game("--words mine.txt {options}"), "North reads heartland")
+  })
+}

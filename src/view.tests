@@ -608,3 +608,37 @@ test "whatever else is pressed, a word only leaves the file at two presses of - 
       == if other == "-" { "zor  zorbs\n" } else { "zor zorb zorbs\n" }
   }
 }
+
+test "a word that's played in a crossing stays until it's taken back" {
+  refusal = "\"heartland\" stays: it's in this crossing's river."
+  start = crossing_with_file("heartland\n", "heart", "land")
+  var (app, screen) = pressed(start, "heartland heartland", (80, 20))
+  for _ in 0..2 {
+    (app, screen) = pressed(app, "-", (80, 20))
+    expect_all(screen, [refusal, " 1 word · par 2"])
+    expect io.read_text("mine.txt") == "heartland\n"
+  }
+
+  (app, screen) = pressed(app, "{escape}land ", (80, 20))
+  expect screen.contains("Solved in 2 words, which is par")
+
+  (app, screen) = pressed(app, "{backspace}{escape}{backspace}", (80, 20))
+  expect screen.contains(" 0 words · par 2") and app.draft == "heartland"
+  expect_all(pressed(app, "--", (80, 20)).1, ["\"heartland\" was removed", " 0 words · par 4"])
+  expect io.read_text("mine.txt") == "\n"
+}
+
+test "a word stays while it's in a dropped crossing, solved or not, but can leave an ordinary river" {
+  (moves, count) = each(("heartland ", "1 word"), ("heartland land ", "2 words"))
+  start = crossing_with_file("heartland\n", "heart", "land")
+  (refused, refusal) = pressed(start, "{moves}{ctrl_n}heartland--", (80, 20))
+  expect io.read_text("mine.txt") == "heartland\n"
+  expect refusal.contains("\"heartland\" stays: it's in the crossing that you left.")
+
+  (restored, screen) = pressed(refused, escape + backspace, (80, 20))
+  expect screen.contains(" {count} · par 2")
+  expect_all(pressed(restored, "{ctrl_n}heart heartland heartland--", (80, 20)).1, [
+    "\"heartland\" was removed",
+    "South reads heartland",
+  ])
+}
