@@ -63,7 +63,8 @@ pub type App {
   claim every method except [start_again, remove] {
     @dropped == if @river.north.is_empty() { old @dropped } else { none }
   }
-  // A crossing's river always begins with its first word, and its par is for the list as it stands.
+  // A crossing's river always begins with its first word and has only listed words, and its par is
+  // for the list as it stands.
   claim is_on(@crossing, @river, @listed)
   claim if @dropped is some(last) { is_on(last.crossing, last.river, @listed) }
   // Playing in a crossing never changes its words, and never turns an ordinary river into one.
@@ -82,7 +83,9 @@ pub type App {
 
 spec fn is_on(crossing: Crossing?, river: River, listed: WordList) -> Bool {
   if crossing is some(puzzle) {
-    river.north.first() == puzzle.first and puzzle.has_true_par(listed)
+    river.north.first() == puzzle.first
+      and rules.are_listed(river.north, river.south, listed)
+      and puzzle.has_true_par(listed)
   }
 }
 
@@ -423,6 +426,9 @@ pub fn App.status(self) -> Status {
   claim (result is :finished(:solved(_)))
     == (@crossing is some(puzzle) and rules.is_solved(@river.north, @river.south, puzzle.goal))
   claim if result is :finished(finish) { (finish is :ordinary) == (@crossing is none) }
+
+  // Nobody beats par.
+  claim if result is :finished(:solved(over_par)) { over_par >= 0 }
 
   if @refusal is some(reason) { return :refused(reason) }
   if not @river.agrees_with(@draft) { return :refused(:other_letters) }

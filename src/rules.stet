@@ -75,6 +75,10 @@ pub spec fn was_behind(bank: [Word], other: [Word]) -> Bool {
   bank.size <= 1 or spelled(bank[..bank.size - 1]).size < spelled(other).size
 }
 
+pub spec fn are_listed(north: [Word], south: [Word], listed: WordList) -> Bool {
+  (every word in north { listed.has(word) }) and every word in south { listed.has(word) }
+}
+
 pub spec fn is_solved(north: [Word], south: [Word], goal: Word) -> Bool {
   end_together(north, south) and (north.last() == goal or south.last() == goal)
 }
