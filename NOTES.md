@@ -1,9 +1,5 @@
 # Notes
 
-## Open questions
-- Should `-` be able to end a crossing? Rules 9 and 10 outrank it, so for now it refuses a word without which the crossing would have no solution. That goes for a solved crossing, and for a dropped one that Backspace could bring back.
-- Should a word that I've played in a crossing and then removed still help to solve it? For now it does, since removing changes nothing that I've played. Par goes by the list as it stands, so that solution can be under par, and its message says why.
-
 ## Rules that must always hold
 1. Both banks spell the same letters, as far as the shorter one reaches.
 2. The banks share a word break only at the start and at the finish.
@@ -14,7 +10,7 @@
 7. A word that I add counts at once and the next time I play, and adding it loses no other word.
 8. A word file that's refused stays as it was, byte for byte.
 9. Undoing Ctrl-N gives me just the river and letters that I had, and its words can be taken back one by one as before.
-10. Every crossing that I'm given can be solved in exactly par words, and never in fewer, with my word list as it stands.
+10. Every crossing that I'm given can be solved in exactly par words, and never in fewer, with my word list as it stands. Every word in its river is listed.
 11. I'm told "Solved" exactly when the river is finished and a bank ends in the goal. The river always begins with the given word.
 12. Every rule of an ordinary river holds in a crossing, except that its first word stays.
 13. A word that I've removed stops counting at once, and the next time I play. Removing it neither loses nor adds any other word.
@@ -41,7 +37,6 @@
 - From 80 by 20 up, the screen shows the picture, the message, at least the latest line of each reading, the hints and the key help together. Below 23 rows, or 24 in a crossing, it leaves out the blank rows between them. A goal that's too long for its row loses its end, so that the count and par still show.
 - The best river is the longest that was finished in this sitting, or the earlier of two that tie. It isn't saved.
 - Par is always counted from the first word, whatever has been played since. It rises at once if `-` closes the shortest way, in a dropped crossing too.
-- A crossing's first word can be removed from my list, and stays in the river. The options that are printed then only work with a list that has it.
 - A crossing says how to solve it whenever my count is 0, so again if I take all my words back.
 - Ctrl-P's advice to press Ctrl-N first stays until the draft changes. It takes only the first row of the message, so it never hides a dead end.
 - If my list leaves no other crossing with a par of 3 to 6, Ctrl-P says so and changes nothing.

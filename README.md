@@ -52,7 +52,7 @@ The built-in list has about 16,900 everyday English words, written for this game
 
     tmp/main --words mine.txt
 
-To remove one of your words, type it and press `-` twice. The first press only asks, and any other key or a paste withdraws the question. The word needn't fit, and it stays wherever you've already played it. Only its letters go from the file. Built-in words can't be removed. Nor can one that a crossing can't be solved without, until you've left that crossing and played a word or dealt another.
+To remove one of your words, type it and press `-` twice. The first press only asks, and any other key or a paste withdraws the question. The word needn't fit, and it stays wherever you've played it in an ordinary river. Only its letters go from the file. Built-in words can't be removed. Nor can one that's in a crossing's river, even as its first word, or one that a crossing can't be solved without. That goes for a solved crossing too, and for one that Backspace could bring back.
 
 You can edit the file, or paste a whole dictionary into it. Save it as UTF-8. A file that looks like UTF-16, because it begins with the bytes FF FE or FE FF or has a zero byte, is refused and left as it is. Words are separated by spaces or line breaks, and `#` begins a comment. A line ends at LF, CR LF or a lone CR, in any mix. An entry with anything but the letters a to z is skipped, and the game says so. With 400,000 words, hints take two to four seconds for each move or paste. So does working out par, at the start or after `+` or `-`, and a deal may take a few times as long.
 
@@ -76,14 +76,15 @@ These hold for any word list and any moves.
 **Your own words**
 - A game starts with exactly the built-in words and those that it read from your file.
 - `+` only adds a word that fits and isn't listed, and only once it's saved. The word is then played.
-- Only `-` takes a word off the list. A word can go exactly when it's listed, isn't built in, and isn't needed to solve your crossing or one that you could bring back. For such a word, `-` tries your file if its question is open, and otherwise only asks.
+- Only `-` takes a word off the list. A word can go exactly when it's listed, isn't built in, and is neither in nor needed to solve your crossing, or one that you could bring back. For such a word, `-` tries your file if its question is open, and otherwise only asks.
 - The game drops that word, and says so, exactly when taking it out of your file has succeeded. The other words, the river, what's typed and the best stay as they were. If the word isn't removed, nothing in the game changes but the message.
 - What `+` writes is all that your file held, and reads back as the same words followed by the new one. What `-` writes reads back as the same words without the removed one.
 - A word file is refused as UTF-16 exactly when it begins with the bytes FF FE or FE FF, or has a zero byte. No word is read from such a file. `+` and `-` make no new contents for it, and never turn a good file into one.
 
 **Crossings**
 - Two words make a crossing exactly when both are listed and there's a solution.
-- From its first word, a crossing can be solved in exactly par words, and never in fewer, with your list as it stands. That still holds after `+` and `-`, and after a crossing is brought back. A word that you played and then removed isn't on that list, so it can take you under par.
+- From its first word, a crossing can be solved in exactly par words, and never in fewer, with your list as it stands. That still holds after `+` and `-`, and after a crossing is brought back.
+- Every word in a crossing's river is listed, so no solution of yours is ever under par.
 - A crossing's river always begins with its first word, which can't be taken back. All the other rules above hold there too.
 - The game finds a crossing solved exactly when the river is finished and the goal is a bank's last word.
 - A dealt crossing has two different built-in words of four to eight letters and a par of 3 to 6, and isn't the one that you're in. Dealing clears what's typed, but never replaces an unfinished river in which you've played a word.
@@ -114,6 +115,7 @@ The verbs whose forms are written out by hand are tested against a table of thei
 | built_in.stet, inflect.stet, words/ | The built-in stems, and their endings |
 | search.stet, hints.stet | The search for where each word leads, and the hints that it gives |
 | spot.stet, proofs/search.stet | Why the search finds the fewest words, for the proofs |
+| proofs/par.stet | Why nobody beats par, for the proofs |
 | proofs/removal.stet | Why a removal leaves a file's other words alone, for the proofs |
 | crossing.stet, deal.stet | A crossing and its par, and choosing one at random |
 | app.stet, view.stet, picture.stet, main.stet | The state, the keys and the screen |

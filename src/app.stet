@@ -20,7 +20,13 @@ pub type Undealt = mid_river | none_left
 
 pub type Removal = asked | removed | kept(WhyKept) | unsaved(io.Error)
 
-pub type WhyKept = built_in | unlisted | crossing_needs_it | dropped_needs_it
+pub type WhyKept =
+  | built_in
+  | unlisted
+  | in_crossing
+  | in_dropped
+  | crossing_needs_it
+  | dropped_needs_it
 
 pub data Dropped { river: River, draft: Text, crossing: Crossing? }
 
@@ -177,13 +183,17 @@ pub fn App.add_and_play(edit self, word: Word) {
   @play_draft()
 }
 
-// Takes one of the player's own words off the list, unless a crossing would have no solution left.
+// Takes one of the player's own words off the list, unless a crossing has it or needs it.
 pub fn App.remove(edit self, word: Word) {
   claim succeeds == (old self).can_remove(word)
   claim if fails { identical(self, old self) } else { @is_without(word, old self) }
 
   if not @listed.has(word) { fail WhyKept.unlisted }
   if built_in.list().has(word) { fail WhyKept.built_in }
+  if @crossing is not none and @river.has(word) { fail WhyKept.in_crossing }
+  if @dropped is some(left) and left.crossing is not none and left.river.has(word) {
+    fail WhyKept.in_dropped
+  }
 
   listed = @listed_but(word)
   crossing = with_new_par(@crossing, listed, :crossing_needs_it)
@@ -210,8 +220,14 @@ pub spec fn App.can_remove(self, word: Word) -> Bool {
   left = @listed_but(word)
   @listed.has(word)
     and not built_in.list().has(word)
+    and not is_in(word, @crossing, @river)
+    and not (@dropped is some(last) and is_in(word, last.crossing, last.river))
     and is_solvable(@crossing, left)
     and is_solvable(@dropped?.crossing, left)
+}
+
+spec fn is_in(word: Word, crossing: Crossing?, river: River) -> Bool {
+  crossing is not none and (river.north.has(word) or river.south.has(word))
 }
 
 spec fn is_solvable(crossing: Crossing?, listed: WordList) -> Bool {
@@ -359,7 +375,7 @@ pub spec fn App.is_at_start(self) -> Bool {
 }
 
 fn App.begin(edit self, take crossing: Crossing) {
-  proved require crossing.has_true_par(@listed)
+  proved require @listed.has(crossing.first) and crossing.has_true_par(@listed)
 
   @river = River.opened_with(crossing.first)
   @crossing = crossing
@@ -439,5 +455,8 @@ pub fn App.status(self) -> Status {
 
 fn App.finish(self) -> Finish {
   puzzle = @crossing else return :ordinary
-  if puzzle.is_solved_by(@river) { :solved(@word_count() - puzzle.par) } else { :missed }
+  if not puzzle.is_solved_by(@river) { return :missed }
+
+  proof crossing.can_be_replayed(0, @river.north, @river.south, puzzle.goal, @listed)
+  :solved(@word_count() - puzzle.par)
 }

@@ -2,7 +2,10 @@
 import ./river { River }
 import ./rules
 import ./search
+import ./spot
 import ./words { Word, WordList }
+
+part proofs/par
 
 pub type Crossing {
   pub readonly first: Word,
@@ -66,7 +69,9 @@ pub fn Crossing.between(first: Word, goal: Word, listed: WordList) -> Crossing? 
 
 // Every crossing that has this goal. One search from an empty river finds them all.
 pub fn Crossing.all_to(goal: Word, listed: WordList) -> List<Crossing> {
-  claim every puzzle in result { puzzle.goal == goal and puzzle.has_true_par(listed) }
+  claim every puzzle in result {
+    listed.has(puzzle.first) and puzzle.goal == goal and puzzle.has_true_par(listed)
+  }
 
   search.routes(River.new(), listed, goal)
     .filter_map(route => Crossing { first: route.word, goal, par: try route.words_to_finish })

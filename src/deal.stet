@@ -15,7 +15,7 @@ pub spec fn is_fair(puzzle: Crossing) -> Bool {
 // Returns none if the list leaves nothing to deal but `shown`.
 pub fn another(shown: Crossing?, listed: WordList, edit rng: Rng) -> Crossing? {
   claim if result is some(puzzle) {
-    is_fair(puzzle) and puzzle.has_true_par(listed) and shown != puzzle
+    is_fair(puzzle) and listed.has(puzzle.first) and puzzle.has_true_par(listed) and shown != puzzle
   }
 
   ends = built_in.list().filter(word => 4 <= word.size <= 8)

@@ -197,6 +197,10 @@ pub fn Model.remove_word(edit self, built_in: [Text], can_save: Bool) {
     @removal = "isn't listed"
   } else if built_in.has(@draft) {
     @removal = "is built in"
+  } else if @goal is not none and @moves.has(@draft) {
+    @removal = "stays: it's in this crossing's river"
+  } else if @dropped is some((played, _, some(_))) and played.has(@draft) {
+    @removal = "stays: it's in the crossing that you left"
   } else if is_unsolvable(@moves, @goal, left) {
     @removal = "stays: this crossing"
   } else if @dropped is some((moves, _, goal)) and is_unsolvable(moves, goal, left) {
@@ -272,7 +276,7 @@ fn Model.finish_message(self) -> Text {
   (some(goal), some(par)) = (@goal, @par()) else return "{together}, read two ways"
   if not @banks().is_solved(goal) { return "{together}, but that missed the goal" }
   solved = "Solved in {@word_count()} words, which is"
-  if @word_count() < par { return "{solved} {par - @word_count()} under par" }
+  expect @word_count() >= par
   if @word_count() == par { "{solved} par!" } else { "{solved} {@word_count() - par} over par!" }
 }
 

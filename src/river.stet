@@ -47,6 +47,8 @@ pub fn River.words_on(self, bank: Bank) -> [Word] {
   if bank is :north { @north } else { @south }
 }
 
+pub fn River.has(self, word: Word) -> Bool { @north.has(word) or @south.has(word) }
+
 pub fn River.is_finished(self) -> Bool {
   claim result == rules.end_together(@north, @south)
 

@@ -289,12 +289,7 @@ fn finish_message(app: App, finish: Finish) -> Text {
   }
 }
 
-// Par is for the list as it stands, so only a word that was played and then removed can beat it.
 fn score(over_par: Int) -> Text {
-  if over_par < 0 {
-    return "{(-over_par).with_commas()} under par, with a removed word"
-  }
-
   if over_par == 0 { "par" } else { "{over_par.with_commas()} over par" }
 }
 
@@ -347,6 +342,8 @@ fn row_about(word: Str, news: Str, columns: Size) {
 table why_kept(reason: WhyKept) -> Str {
   :built_in          => "is built in, so it stays."
   :unlisted          => "isn't listed, so there's nothing to remove."
+  :in_crossing       => "stays: it's in this crossing's river."
+  :in_dropped        => "stays: it's in the crossing that you left."
   :crossing_needs_it => "stays: this crossing has no solution without it."
   :dropped_needs_it  => "stays: the crossing that you left still needs it."
 }

@@ -522,15 +522,6 @@ test "par rises as soon as - closes the shortest way, even in a dropped crossing
   expect pressed(app, keys, (80, 20)).1.contains(" 0 words · par 4")
 }
 
-test "a word that was played and then removed can solve a crossing under par" {
-  app = crossing_with_file("heartland\n", "heart", "land")
-  expect_all(pressed(app, "heartland heartland--{backspace.repeat(9)}land ", (80, 20)).1, [
-    " 2 words · par 4",
-    "Solved in 2 words, which is 2 under par, with a removed word!",
-    "Ctrl-P deals another crossing.",
-  ])
-}
-
 test "a word stays for as long as a crossing can't be solved without it" {
   word = each("zzz", "heartzzz")
   app = crossing_with_file("heartzzz zzz\n", "heart", "zzz")
@@ -542,11 +533,11 @@ test "a word stays for as long as a crossing can't be solved without it" {
   expect pressed(app, "{ctrl_n}no {word}--", (80, 20)).1.contains("\"{word}\" was removed")
 }
 
-test "a crossing's first word can be removed, and stays in the river" {
+test "a crossing's first word stays, even if no solution plays it again" {
   app = crossing_with_file("oxbow\n", "oxbow", each("bow", "oxbow"))
   expect pressed(app, "oxbow--{backspace.repeat(6)}ox bow ", (80, 20)).1
     .contains("Solved in 2 words, which is par")
-  expect io.read_text("mine.txt") == "\n"
+  expect io.read_text("mine.txt") == "oxbow\n"
 }
 
 test "a hyphen removes nothing, and - only removes a word at its second press" {
