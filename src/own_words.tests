@@ -445,3 +445,21 @@ test "a crossing's first word stays, so the options that are printed start it ag
     expect shows(start_game("--words mine.txt {options}"), "North reads heartland")
   })
 }
+
+test "- fails while the file's folder is away, and works once it's back" with scenarios {
+  file = each("d/w", "link")
+  scenarios.run(main.main, autostart: false, files: [("d/w", "zorb\n")], () => {
+    file_details.make_symlink("d/w", "link")
+    game = start_game("--words {file}")
+    io.rename("d", "away")
+    game.type_text("zorb--")
+    expect shows(game, "\"zorb\" couldn't be removed") and shows(game, "no such file or folder")
+    expect not io.exists("d")
+    game.type_text(" ")
+    expect shows(game, "North reads zorb")
+
+    io.rename("away", "d")
+    game.type_text("zorb--")
+    expect shows(game, "\"zorb\" was removed") and read_file("d/w") == "\n"
+  })
+}
