@@ -463,3 +463,55 @@ test "- fails while the file's folder is away, and works once it's back" with sc
     expect shows(game, "\"zorb\" was removed") and read_file("d/w") == "\n"
   })
 }
+
+// Ways to name a/b/words.txt.
+fn each_way_to_file() -> Place {
+  io.make_folders("home")
+  file_details.make_symlink("a", "to-a")
+  file_details.make_symlink("a/b", "to-b")
+  file_details.make_symlink("../to-a/b/words.txt", "home/words.txt")
+  file_details.make_symlink("home/words.txt", "to-link")
+  folder = system.any_path(each("a/b", "to-a/b", "to-b", "home"))
+  each(Place.usual(folder), Place.named("{folder}/words.txt"), Place.named("to-link"))
+}
+
+test "whichever folder is away, and however it's reached, a word is only removed if it's gone"
+    with Fs, Disk, FileInfo, FileControl = FakeDisk.new() {
+  save(Place.usual("a/b"), "zorb")
+  place = each_way_to_file()
+  folder = system.any_path(each("a", "a/b"))
+  io.rename(folder, "away")
+  if each(false, true) { file_details.chmod("home", 0o555) }
+  expect remove(place, "zorb") fails io.Error { reason: :missing, .. }
+  expect not io.exists(folder)
+
+  io.rename("away", folder)
+  expect load(place).words == ["zorb"]
+  remove(place, "zorb")
+  expect io.read_text("a/b/words.txt") == "\n"
+
+  io.remove("a/b/words.txt")
+  remove(place, "zorb")
+  expect io.list_names("a/b") == []
+}
+
+test "a folder that goes away during a removal doesn't make it pass for done"
+    with Fs, Disk, FileInfo, FileControl = FakeDisk.new() {
+  place = Place.usual("data")
+  save(place, "zorb")
+  var results = List<Bool>()
+  simulate(only: [], () => {
+    results = tasks.map([true, false], is_game => {
+      if is_game {
+        remove(place, "zorb") catch _ { return false }
+      } else {
+        io.rename("data", "away")
+      }
+
+      true
+    })
+  })
+
+  if results[0] { expect io.read_text("away/words.txt") == "\n" }
+  expect not io.exists("data")
+}
