@@ -52,7 +52,9 @@ The built-in list has about 16,900 everyday English words, written for this game
 
     tmp/main --words mine.txt
 
-To remove one of your words, type it and press `-` twice. The first press only asks, and any other key or a paste withdraws the question. The word needn't fit, and it stays wherever you've played it in an ordinary river. Only its letters go from the file. Built-in words can't be removed. Nor can one that's in a crossing's river, even as its first word, or one that a crossing can't be solved without. That goes for a solved crossing too, and for one that Backspace could bring back.
+To remove one of your words, type it and press `-` twice. The first press only asks, and any other key or a paste withdraws the question. The word needn't fit, and it stays wherever you've played it in an ordinary river. Only its letters go from the file. If the file's folder is missing, as on an unplugged drive, `-` fails and the word still counts. If only the file is missing, the word is removed from the game.
+
+Built-in words can't be removed. Nor can one that's in a crossing's river, even as its first word, or one that a crossing can't be solved without. That goes for a solved crossing too, and for one that Backspace could bring back.
 
 You can edit the file, or paste a whole dictionary into it. Save it as UTF-8. A file that looks like UTF-16, because it begins with the bytes FF FE or FE FF or has a zero byte, is refused and left as it is. Words are separated by spaces or line breaks, and `#` begins a comment. A line ends at LF, CR LF or a lone CR, in any mix. An entry with anything but the letters a to z is skipped, and the game says so. With 400,000 words, hints take two to four seconds for each move or paste. So does working out par, at the start or after `+` or `-`, and a deal may take a few times as long.
 
@@ -99,7 +101,7 @@ These are only tested:
 - **That it all fits** from 80 by 20 up, and that a failed save or removal shows its reason, on generated rivers, paths and widths.
 - **The picture and the two readings.** Every cell of the picture is compared with a model, on generated rivers that scroll, at widths from 9 to 140 columns. Colors aren't checked.
 - **That the disk keeps what was saved or removed,** with power cuts, a failing disk and several changes at once.
-- **How your file is handled.** A removal keeps every other byte, a refused file is left as it was, your file is found even through a link, and skipped entries are reported.
+- **How your file is handled.** A removal keeps every other byte, a refused file is left as it was, your file is found even through a link, a missing folder stops a removal, and skipped entries are reported.
 - **The hints,** against a model that tries every word, and that those on the screen are for the river as it stands.
 - **`--from` and `--to`,** what's printed on quitting, that sittings get different deals, and that a deal or a move with hints averages under half a second on the built-in list.
 

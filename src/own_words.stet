@@ -1,4 +1,5 @@
 // The file in which a player extends the word list.
+import file_details
 import io
 import settings
 import ./word_format
@@ -61,14 +62,21 @@ pub fn save(place: Place, word: Word) {
   })
 }
 
-// If this returns, the file doesn't have the word. A missing file stays missing.
+// If this returns, the file doesn't have the word. A missing file stays missing. A missing folder
+// is a failure, since it may come back with the word.
 pub fn remove(place: Place, word: Word) {
-  claim never uses files except [io.update, load]
+  claim never uses files except [io.update, load, check_folder]
   claim if succeeds {
     (any io.update(path, _, _, _) returned _ { path.display() == place.file().display() })
       or any load(_) returned loaded { not loaded.words.has(word) }
   }
 
+  // A missing folder reads as an empty file, so a read alone doesn't show that the word is gone.
+  claim if succeeds {
+    after load(_) returned _ { check_folder returned _ }
+  }
+
+  check_folder(place)  // At the end of a link, `update` would only say that access is denied.
   io.update(place.file(), wait: 2s, found => {
     claim fails == (found is none or word_format.is_refused(found else []))
     claim if succeeds {
@@ -85,7 +93,24 @@ pub fn remove(place: Place, word: Word) {
     // be gone and still come back after a power cut.
     is_unwritable = e.reason is :missing | :denied | :read_only
     if not is_unwritable or load(place).words.has(word) { fail e }
+    check_folder(place)
   }
+}
+
+// Fails unless the file's folder is there, at the end of any links. The limits in package.stet
+// don't list that folder, so it can only be reached through the file's name.
+fn check_folder(place: Place) {
+  claim never uses files except [files.read, FileInfo.open_parent]
+
+  file = place.file()
+  if io.stat(file) is not none { return }
+
+  // A link into a missing folder is reported as denied.
+  target = file_details.resolve_link(file) catch io.Error { reason: :denied, .. } {
+    fail io.error(file, :missing)
+  }
+
+  if FileInfo.open_parent(target, :read) is :failed(reason) { fail io.error(file, reason) }
 }
 
 // UTF-16 begins with a byte-order mark, or else shows by the zero byte in each plain letter.

@@ -314,7 +314,7 @@ test "any file is refused and left alone, or loses just the removed word" (piece
 test "removing a word makes no file or folder"
     with Fs, Disk, FileInfo, FileControl = FakeDisk.new() {
   remove(Place.named("mine.txt"), "weir")
-  remove(Place.usual("data"), "weir")
+  expect remove(Place.usual("data"), "weir") fails io.Error { reason: :missing, .. }
   expect io.list_names(".") == []
 }
 

@@ -236,11 +236,6 @@ test "a failed save or removal shows its reason, however long the path and the w
   (key, verb) = if is_removal { ("--", "removed") } else { ("+", "saved") }
   listed = if is_removal { Set.of(words.parse(word).words) } else { few_words }
   (_, screen) = after("{word}{key}", (columns, 24), listed, file)
-  if is_removal and obstacle is :no_folder {
-    expect screen.contains("was removed")
-    return
-  }
-
   message = screen.words().list().join(" ")
   expect message.contains("couldn't be {verb}") and message.contains(obstacle.reason)
   if word_size <= 30 { expect message.contains("\"{word}\" couldn't be {verb}") }

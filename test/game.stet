@@ -1,5 +1,6 @@
 // Runs the built program, PROGRAM, on a terminal of its own, for the scripts beside this file.
 import exec
+import io
 import net
 import random
 import settings
@@ -25,7 +26,14 @@ fn Home.variables(self) -> List<exec.EnvVar> {
 }
 
 // Each step is some keys, and a text that the screen then has to show. Ctrl-Q follows the last.
-pub fn play(steps: [(Str, Str)], home: Home = :xdg) { run(program(), "North begins", steps, home) }
+pub fn play(steps: [(Str, Str)], home: Home = :xdg) {
+  play_with_changes(steps, home, _ => {})
+}
+
+// `before_step` gets each step's index, and may change files while the game is running.
+pub fn play_with_changes(steps: [(Str, Str)], home: Home, before_step: fn(Int) fails io.Error) {
+  run(program(), "North begins", steps, home, before_step)
+}
 
 pub fn play_heart_to_land(steps: [(Str, Str)]) {
   run(
@@ -33,12 +41,19 @@ pub fn play_heart_to_land(steps: [(Str, Str)]) {
     "North reads heart",
     steps,
     :xdg,
+    _ => {},
   )
 }
 
 fn program() -> exec.Command { settings.program("PROGRAM") else panic("PROGRAM isn't set") }
 
-fn run(command: exec.Command, opening: Str, steps: [(Str, Str)], home: Home) {
+fn run(
+  command: exec.Command,
+  opening: Str,
+  steps: [(Str, Str)],
+  home: Home,
+  before_step: fn(Int) fails io.Error,
+) {
   options = exec.Start {
     input: :terminal,
     output: :terminal,
@@ -52,7 +67,11 @@ fn run(command: exec.Command, opening: Str, steps: [(Str, Str)], home: Home) {
   terminal = Exec.stream(child, :input) else panic("it has no terminal")
   var screen = tui.Pane.new(80, 24, 0)
   press(terminal, edit screen, "", opening)
-  for (keys, expected) in steps { press(terminal, edit screen, keys, expected) }
+  for index, (keys, expected) in steps {
+    before_step(index)
+    press(terminal, edit screen, keys, expected)
+  }
+
   terminal.add("\x11".bytes)
 
   // Read to the end, since it can't end while the terminal's buffer is full.

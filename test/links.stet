@@ -46,8 +46,39 @@ fn play_through_link(home: Home, depth: Int, has_file: Bool) {
   io.remove_tree("dotfiles")
 }
 
+// The word file is a link into "drive", which is away for the first removal.
+fn unplug_during_play(home: Home) {
+  names = names_to_file(home)
+  io.make_folders(path_of(names[..names.size - 1]))
+  file_details.make_symlink(
+    system.any_path("../".repeat(names.size - 1) + "drive/w"),
+    path_of(names),
+  )
+  io.make_folders("drive")
+  io.save("drive/w", "zorb rill\n")
+  steps: List<(Str, Str)> = [
+    ("zorb--", "no such file"),
+    (" ", "North reads zorb"),
+    ("zorb--", "\"zorb\" was removed"),
+    ("\x0erill--", "\"rill\" was removed"),
+  ]
+  game.play_with_changes(steps, home, step => {
+    if step == 0 { io.rename("drive", "away") }
+    if step == 2 { io.rename_new("away", "drive") }
+    if step == 3 {
+      if io.read_text("drive/w") != " rill\n" { panic("the linked file kept its word") }
+      io.remove("drive/w")
+    }
+  })
+
+  if io.exists("drive/w") { panic("a removal made the file") }
+
+  io.remove_tree("data")
+}
+
 fn main() {
   for home in Home.all {
+    unplug_during_play(home)
     for depth in 0..names_to_file(home).size {
       for has_file in [true, false] { play_through_link(home, depth, has_file) }
     }
