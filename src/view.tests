@@ -628,3 +628,22 @@ test "a word stays while it's in a dropped crossing, solved or not, but can leav
     "South reads heartland",
   ])
 }
+
+fn screen_in_full_game(keys: Str) -> Text {
+  after(keys, listed: built_in.list(), file: "no/such/w.txt").1
+}
+
+test "a refusal or a failed save outlasts a Right that fills in nothing" {
+  (key, reason) = each((" ", "\"h\" isn't in the word list"), ("+", "no such file or folder"))
+  expect screen_in_full_game("heart hearth h{key}{right}").contains(reason)
+}
+
+test "Ctrl-P's advice outlasts an Escape that clears nothing, but not a letter or a new river" {
+  expect screen_in_full_game("heart {ctrl_p}{escape}").contains("press Ctrl-N first")
+  expect not screen_in_full_game("heart {ctrl_p}{escape}{each("h", ctrl_n)}")
+    .contains("Ctrl-N first")
+}
+
+test "a failed save doesn't outlast a refusal, which is newer" {
+  expect screen_in_full_game("heart hearth h+ ").contains("\"h\" isn't in the word list")
+}
