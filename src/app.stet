@@ -40,8 +40,8 @@ pub type App {
   pub readonly draft: Text = "",
   // Why the draft was refused, until it's changed.
   pub readonly refusal: Refusal? = none,
-  // News of the player's own words, or a problem with a deal. It's shown until the draft changes.
-  pub warning: Warning? = none,
+  // News of the player's own words, or a problem with a deal.
+  pub readonly warning: Warning? = none,
   // What the player had before starting again, until a word is played in the new river.
   pub readonly dropped: Dropped? = none,
   // The longest river that has been finished.
@@ -55,6 +55,17 @@ pub type App {
   claim if @refusal is not none {
     not @draft.is_empty() and not rules.is_playable(@river.north, @river.south, @draft, @listed)
   }
+  // Those that are left out have messages of their own, or end the one that's a question.
+  claim every pub method except [
+    type_char,
+    paste,
+    play_draft,
+    warn,
+    remove,
+    withdraw_question,
+    start_crossing,
+    deal,
+  ] { @keeps_messages_until_change(old self) }
   claim @draft.bytes.all(letter => letter is 'a'..='z')
   claim if @river.is_finished() { @draft.is_empty() }
   claim if @best is some(longest) { longest.is_finished() }
@@ -87,6 +98,15 @@ pub type App {
       }
   }
 
+// Messages last for just as long as the river and the draft stay as they are.
+pub spec fn App.keeps_messages_until_change(self, before: App) -> Bool {
+  if @river == before.river and @draft == before.draft {
+    @warning == before.warning and @refusal == before.refusal
+  } else {
+    @warning is none and @refusal is none
+  }
+}
+
 spec fn is_on(crossing: Crossing?, river: River, listed: WordList) -> Bool {
   if crossing is some(puzzle) {
     river.north.first() == puzzle.first
@@ -115,9 +135,16 @@ pub spec fn App.sitting(self) -> Sitting {
   }
 }
 
+pub fn App.warn(edit self, take warning: Warning) {
+  claim @warning == old warning and @differs_only_in_warning(old self)
+
+  @warning = warning
+}
+
 // A letter joins the draft, and a space or a line break plays it. Anything else is ignored.
 pub fn App.type_char(edit self, char: Char) {
   claim @sitting() == sitting.after_typing((old self).sitting(), char, @listed)
+  claim (char.is_space() and @refusal is not none) or @keeps_messages_until_change(old self)
 
   letter = char.lower_ascii()
   if char.is_space() { @play_draft() }
@@ -139,6 +166,13 @@ pub fn App.paste(edit self, text: Str) {
 
 pub fn App.play_draft(edit self) {
   claim @sitting() == sitting.after_playing((old self).sitting(), @listed)
+
+  // Nothing that's older hides a refusal. Advice about a deal leaves it a row.
+  claim if @refusal is none {
+    @keeps_messages_until_change(old self)
+  } else {
+    @warning is none | some(:undealt(_))
+  }
 
   word = Word.of(@draft) else return
   @river.play(word, @listed) catch reason {
@@ -209,7 +243,8 @@ pub fn App.remove(edit self, word: Word) {
 pub fn App.is_asking(self) -> Bool { @warning is some(:removal(:asked)) }
 
 pub fn App.withdraw_question(edit self) {
-  claim not @is_asking() and @differs_only_in_warning(old self)
+  claim @differs_only_in_warning(old self)
+  claim @warning == if (old self).is_asking() { none } else { old @warning }
 
   if @is_asking() { @warning = none }
 }

@@ -124,7 +124,7 @@ fn add_word(edit app: App, place: own_words.Place) {
 
   word = app.word_to_add() else return
   own_words.save(place, word) catch e {
-    app.warning = :unsaved(e)
+    app.warn(:unsaved(e))
     return
   }
 
@@ -156,17 +156,17 @@ fn remove_word(edit app: App, place: own_words.Place) {
   word = Word.of(app.draft) else return
   var without_word = copy app
   without_word.remove(word) catch reason {
-    app.warning = :removal(:kept(reason))
+    app.warn(:removal(:kept(reason)))
     return
   }
 
   if not app.is_asking() {
-    app.warning = :removal(:asked)
+    app.warn(:removal(:asked))
     return
   }
 
   own_words.remove(place, word) catch e {
-    app.warning = :removal(:unsaved(e))
+    app.warn(:removal(:unsaved(e)))
     return
   }
 
