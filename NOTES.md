@@ -15,6 +15,7 @@
 12. Every rule of an ordinary river holds in a crossing, except that its first word stays.
 13. A word that I've removed stops counting at once, and the next time I play. Removing it neither loses nor adds any other word.
 14. A word leaves my file only when I press `-` twice in a row on it, and I'm told that it was removed only once it's gone.
+15. From 80 by 20 up, I can read why my word was refused until I change it or the river, or a newer message takes its place.
 
 ## Other rules
 - North opens. South can't answer with the same word, so an opening word that only itself would match is a dead end.
@@ -23,6 +24,7 @@
 - An overhang that some word fits isn't a dead end, even if no finish can be reached from it. Only the hints say that.
 - A dead end doesn't end the game, since a word can be taken back or added. A finish can be taken back too, and still counts toward the best.
 - A refused word stays where it was typed, to be corrected. Its reason is shown in place of a dead end's message until the draft changes. So are letters that don't match the overhang, and a `+` or `-` that couldn't change my file. Letters that match never hide a dead end.
+- When Space refuses a word, its reason takes the place of whatever `+` or `-` said.
 - Ctrl-N doesn't ask first. While the new river has no word and nothing is typed, Backspace brings back the dropped river, finished or not, with the letters that were typed under it, and the screen says so. A message that those letters were refused or couldn't be saved doesn't come back.
 - Playing a word in the new river forgets the dropped one, even if that word is taken back, and so does a deal. Typing, a refused word, a failed save or removing a word doesn't.
 - Ctrl-N on a river with no words only clears what's typed, so pressing it twice loses nothing.
@@ -38,6 +40,6 @@
 - The best river is the longest that was finished in this sitting, or the earlier of two that tie. It isn't saved.
 - Par is always counted from the first word, whatever has been played since. It rises at once if `-` closes the shortest way, in a dropped crossing too.
 - A crossing says how to solve it whenever my count is 0, so again if I take all my words back.
-- Ctrl-P's advice to press Ctrl-N first stays until the draft changes. It takes only the first row of the message, so it never hides a dead end.
+- Ctrl-P's advice to press Ctrl-N first takes only the first row of the message, so it never hides a dead end or a refusal, and stays when Space refuses a word.
 - If my list leaves no other crossing with a par of 3 to 6, Ctrl-P says so and changes nothing.
 - A crossing's options are printed after Ctrl-C too, and whether or not it's solved. Those of a dropped crossing aren't.

@@ -32,6 +32,8 @@ Type `no not table able` for a first river, or `he heart artist is tone one` for
 | Ctrl-P | Deals a crossing, which is a puzzle with a goal and a par |
 | Ctrl-Q | Quits, and prints your longest river |
 
+A message stays until you change the river or what's typed, or press a key that has a message of its own.
+
 Hints list the words that fit, and narrow as you type. A word either **finishes** the river, lets it **flow on** for as long as you like, means that it **ends soon**, or leaves a river that **can't end**.
 
 ## Crossings
@@ -72,6 +74,7 @@ These hold for any word list and any moves.
 
 **Typing**
 - Typing or erasing a letter, filling in the letters that stick out and clearing what's typed leave the river alone.
+- Typing, erasing, filling in, clearing, starting again and showing hints keep a refusal or a warning exactly when they change neither the river nor what's typed.
 - A paste types its letters and plays a word at each space, tab or line break, as far as its first refused word. Anything else in it is ignored, even `+` and `-`. It doesn't wait for new hints after each word.
 - When the river scrolls, the part that's chosen for the screen includes the place where you're typing, if there's room for one letter.
 

@@ -177,7 +177,7 @@ pub fn App.play_draft(edit self) {
   word = Word.of(@draft) else return
   @river.play(word, @listed) catch reason {
     @refusal = reason
-    if @warning is some(:removal(_)) { @warning = none }
+    if @warning is not some(:undealt(_)) { @warning = none }
     return
   }
 
@@ -206,7 +206,7 @@ pub fn App.add_and_play(edit self, word: Word) {
   // The word counts at once.
   claim @sitting() == sitting.with_word((old self).sitting(), word)
 
-  @set_draft(word)
+  (@draft, @refusal) = (word, none)
   @dropped = none  // A dropped crossing's par is for the old list.
   _ = @listed.edit_value((edit listed) => listed.add(word))
   if @crossing is some(known) {
@@ -322,7 +322,7 @@ pub fn App.erase(edit self) {
     @set_draft(last.draft)
     @river = last.river
     @crossing = last.crossing
-    @hints = none
+    (@warning, @hints) = (none, none)
   }
 }
 
@@ -356,7 +356,7 @@ pub fn App.start_again(edit self) {
   @set_draft("")
   if @river.north.is_empty() { return }
   @dropped = Dropped { river: replace(edit @river, River.new()), draft, crossing: @crossing.take() }
-  @hints = none
+  (@warning, @hints) = (none, none)
 }
 
 // A warning about the word file stays, since the player hasn't seen it yet.
@@ -456,9 +456,7 @@ fn App.set_draft(edit self, take letters: Text) {
   proved require letters.bytes.all(letter => letter is 'a'..='z')
   proved require letters.is_empty() or not @river.is_finished()
 
-  if letters != @draft or @warning is not some(:removal(_)) { @warning = none }
-  @draft = letters
-  @refusal = none
+  if letters != @draft { (@draft, @refusal, @warning) = (letters, none, none) }
 }
 
 // What the player most needs to be told.

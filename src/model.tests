@@ -126,6 +126,7 @@ pub fn Model.begin(edit self, first: Str, goal: Str) {
   @retype("")
 }
 
+// The draft or the river has changed, so every message goes.
 pub fn Model.retype(edit self, take draft: Text) {
   (@draft, @is_refused, @is_unsaved, @undealt, @removal) = (draft, false, false, none, none)
 }
@@ -137,7 +138,7 @@ pub fn Model.type_char(edit self, char: Char) -> Bool {
   }
 
   if char is not ' ' | '\t' | '\n' or @draft.is_empty() { return true }
-  (@is_refused, @removal) = (not @fitting().has(@draft), none)
+  (@is_refused, @is_unsaved, @removal) = (not @fitting().has(@draft), false, none)
   if @is_refused { return false }
 
   @moves.push(@draft)
@@ -166,10 +167,11 @@ pub fn Model.erase(edit self) {
 
 pub fn Model.fill_in(edit self) {
   overhang = @banks().overhang()
-  if not overhang.starts_with(@draft) { return }
-  still_said = if overhang == @draft { @removal } else { none }
-  @retype(overhang)
-  @removal = still_said
+  if overhang.starts_with(@draft) and overhang != @draft { @retype(overhang) }
+}
+
+pub fn Model.clear(edit self) {
+  if not @draft.is_empty() { @retype("") }
 }
 
 pub fn Model.add_word(edit self, can_save: Bool) {
@@ -220,7 +222,8 @@ fn is_unsolvable(moves: [Text], goal: Text?, listed: [Text]) -> Bool {
 }
 
 pub fn Model.start_again(edit self) {
-  if not @moves.is_empty() { @dropped = (@moves, @draft, @goal) }
+  if @moves.is_empty() { return @clear() }
+  @dropped = (@moves, @draft, @goal)
   (@moves, @goal) = ([], none)
   @retype("")
 }

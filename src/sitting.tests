@@ -110,7 +110,7 @@ fn Game.take_step(edit self, step: Step) {
       return
     }
     :escape => {
-      @model.retype("")
+      @model.clear()
       "\x1b"
     }
     :right(key) => {
@@ -135,7 +135,7 @@ fn Game.take_step(edit self, step: Step) {
     :ask_about_listed(choice) => {
       if @model.listed.is_empty() { return }
       word = copy @model.listed[Int(choice) % @model.listed.size]
-      @model.retype("")
+      @model.clear()
       @model.paste(word)
       _ = @press("\x1b{word}")
       return @take_step(:minus(can_save: true))

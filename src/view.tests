@@ -574,18 +574,16 @@ test "the question outlasts the ripples and a resize" {
 }
 
 // Every key of one byte, some longer ones that the game uses or doesn't know, and some pastes.
-fn each_key() -> Text {
+fn all_keys() -> List<Text> {
   sequences = ["[C", "[D", "[A", "[Z", "[3~", "OP", "OM", "[1;5C", "[E", "[99~"]
-  each(
-    List.filled_by(128, code => "{Char(u8(code))}")
-      + sequences.map(rest => "\x1b{rest}")
-      + ["", "-", "--", "- ", "s"].map(text => "\x1b[200~{text}\x1b[201~")
-      + ["é", "–"]
-  )
+  List.filled_by(128, code => "{Char(u8(code))}")
+    + sequences.map(rest => "\x1b{rest}")
+    + ["", "-", "--", "- ", "s"].map(text => "\x1b[200~{text}\x1b[201~")
+    + ["é", "–"]
 }
 
 test "whatever else is pressed, a word only leaves the file at two presses of - in a row" {
-  other = each_key()
+  other = each(all_keys())
   (typed, _) = after("zorb", listed: Set.of(words.parse("zor zorb zorbs").words))
   for keys in [other + other, "{other}-", "-{other}", "-{other}-", "-{other}{backspace}-"] {
     io.save("mine.txt", "zor zorb zorbs\n")
@@ -646,4 +644,28 @@ test "Ctrl-P's advice outlasts an Escape that clears nothing, but not a letter o
 
 test "a failed save doesn't outlast a refusal, which is newer" {
   expect screen_in_full_game("heart hearth h+ ").contains("\"h\" isn't in the word list")
+}
+
+test "each message outlasts every key that changes nothing and has nothing to say" {
+  run_as_written()
+  (keys, message) = each(
+    ("", "entries were skipped"),
+    ("no not t ", "isn't in the word list"),
+    ("no no ", "Both banks would read"),
+    ("no not t+", "couldn't be saved"),
+    ("no not t-", "isn't listed"),
+    ("no no-", "is built in"),
+    ("zorb zorb--", "couldn't be removed"),
+    ("no {ctrl_p}", "press Ctrl-N first"),
+    (ctrl_p, "no other crossing"),
+  )
+  var start = App.new(Set.of(words.parse("no not table zorb").words))
+  start.warn(:skipped(1, 1))
+  (before, _) = pressed(start, keys, (80, 24), "no/such/w.txt")
+  for key in all_keys() {
+    could_answer = key is " " | "\r" | "\n" | "\x1bOM" | "+" | "-" | "\x1b[200~- \x1b[201~"
+    if key == ctrl_p or (could_answer and not before.draft.is_empty()) { continue }
+    (app, screen) = pressed(before, key, (80, 24))
+    expect screen.contains(message) == (app.river == before.river and app.draft == before.draft)
+  }
 }
