@@ -669,3 +669,12 @@ test "each message outlasts every key that changes nothing and has nothing to sa
     expect screen.contains(message) == (app.river == before.river and app.draft == before.draft)
   }
 }
+
+test "a long word doesn't hide why it's refused" {
+  count = each(160, 1000)
+  size = (80, each(20, 24))
+  (refused, screen) = after("{"a".repeat(count)} ", size, Set.of(words.parse("he heart").words))
+  expect screen.contains("a…\" isn't in the word list. Press + to add it, or Esc to clear it.")
+  expect pressed(refused, "{escape}heart {"x".repeat(count)}", size).1
+    .contains("x…\" doesn't match the letters that stick out, \"heart\".")
+}
