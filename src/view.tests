@@ -678,3 +678,60 @@ test "a long word doesn't hide why it's refused" {
   expect pressed(refused, "{escape}heart {"x".repeat(count)}", size).1
     .contains("x…\" doesn't match the letters that stick out, \"heart\".")
 }
+
+// The messages that quote a word or an overhang, at each *.
+table Quoting   | wording: Str {
+  unlisted      | "* isn't in the word list. Press + to add it, or Esc to clear it."
+  other_letters | "* doesn't match the letters that stick out, *."
+  same_reading  | "Both banks would read *. Try a longer or a shorter word."
+  dead_end      | "Dead end: no listed word carries on from *. Backspace takes a word back."
+  flowing       | "South is behind by *. Type a whole word that fits, or → to fill it in."
+}
+
+type QuotedSize = Int where 2 <= it <= 400
+type Rows = Int where 20 <= it <= 26
+
+// Ctrl-P's advice and what - says each take the first of the message's rows.
+test "from 80 by 20 up, a message is whole but for the end of what it quotes" (
+  quoting: Quoting,
+  typed_size: QuotedSize,
+  overhang_size: QuotedSize,
+  columns: Columns,
+  rows: Rows,
+) {
+  overhang = "z".repeat(overhang_size)
+  typed = match quoting {
+    :unlisted => "{overhang}{"x".repeat(typed_size)} "
+    :other_letters => "x".repeat(typed_size)
+    :same_reading => "{overhang} "
+    :dead_end | :flowing => "zz"
+  }
+
+  listed = Set.of(words.parse(if quoting is :flowing { "z {overhang}" } else { overhang }).words)
+  (app, _) = after("\t\x1b[200~{overhang} {typed}\x1b[201~", (columns, rows), listed)
+  wanted: List<Text> = match quoting {
+    :unlisted | :same_reading => [app.draft]
+    :other_letters => [app.draft, overhang]
+    :dead_end | :flowing => [overhang]
+  }
+
+  has_room = quoting.wording.char_count() + wanted.sum(word => word.size + 1) <= columns - 2
+  for key in ["", ctrl_p, "-"] {
+    // Spaces are left out, since a row can end anywhere. Every second part is in quotes.
+    screen = pressed(app, key, (columns, rows)).1.words().list().join("")
+    parts = screen.split('"').list()
+    message = parts.last_items(2 * wanted.size + 1)
+    expect message.chunks(2)
+      .map(pair => pair[0])
+      .join("*")
+      .contains(quoting.wording.replace(" ", ""))
+    for index, word in wanted {
+      shown = message[2 * index + 1]
+      if shown == word { continue }
+      expect not has_room
+        and shown.strip_suffix("…") is some(start)
+        and start.size >= 4
+        and word.starts_with(start)
+    }
+  }
+}
