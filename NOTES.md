@@ -37,6 +37,7 @@
 - A missing word file counts as empty. One that can't be read stops the game from starting. If it's a symbolic link, words are read and saved where the link leads.
 - A word file that's refused stops the game from starting: it exits with 1, names the file and says to save it as UTF-8. If the file becomes so during play, `+` and `-` fail with that reason. Other bytes that aren't UTF-8 only cost the entry that they're in.
 - From 80 by 20 up, the screen shows the picture, the message, at least the latest line of each reading, the hints and the key help together. Below 23 rows, or 24 in a crossing, it leaves out the blank rows between them. A goal that's too long for its row loses its end, so that the count and par still show.
+- From 80 by 20 up, a message's whole reason and advice show. To make room, a word or an overhang that it quotes loses its end, the longer one first. That's sooner under a first row from `-` or Ctrl-P.
 - The best river is the longest that was finished in this sitting, or the earlier of two that tie. It isn't saved.
 - Par is always counted from the first word, whatever has been played since. It rises at once if `-` closes the shortest way, in a dropped crossing too.
 - A crossing says how to solve it whenever my count is 0, so again if I take all my words back.

@@ -101,7 +101,7 @@ These are only tested:
 - **That any other key, or a paste, withdraws `-`'s question,** even a key that the game doesn't know.
 - **That `+` and `-` work when they should.** `+` adds any unlisted word that fits, and neither fails on a good file.
 - **That a deal finds a crossing** whenever there is one.
-- **That it all fits** from 80 by 20 up, and that a failed save or removal shows its reason, on generated rivers, paths and widths.
+- **That it all fits** from 80 by 20 up, and that a refusal, a dead end or a failed save or removal shows its whole reason and advice, on generated rivers, words, paths and widths.
 - **The picture and the two readings.** Every cell of the picture is compared with a model, on generated rivers that scroll, at widths from 9 to 140 columns. Colors aren't checked.
 - **That the disk keeps what was saved or removed,** with power cuts, a failing disk and several changes at once.
 - **How your file is handled.** A removal keeps every other byte, a refused file is left as it was, your file is found even through a link, a missing folder stops a removal, and skipped entries are reported.

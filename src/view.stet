@@ -14,6 +14,7 @@ import ./words { Word }
 
 const ripple_time = 500ms
 const message_height = 2
+const min_quote_width = 5  // All that a dead end's message can spare on one row of 80 columns.
 
 const how_to_play = """
   Two countries read the same river of letters, but put the spaces in different places. Type a word for the bank that's behind. Letters that stick out begin the other bank's next word. The river ends as soon as both banks break together, so keep them apart for as long as you can.
@@ -265,20 +266,38 @@ fn status_line(app: App) {
     :opening if app.would_erase_bring_back() =>
       ui.text("{bank} begins a new river. Backspace brings the last one back.")
     :opening => ui.text("{bank} begins. Type any word, and then Space or Enter.")
-    :flowing => ui.text(
-      "{bank} is behind by \"{overhang}\". Type a whole word that fits, or → to fill it in."
-    )
-    :refused(reason) => ui.text(explanation(app, reason), style: Style { color: :red })
-    :dead_end => ui.text(
-      "Dead end: no listed word carries on from \"{overhang}\". Backspace takes a word back.",
-      style: Style { color: :red, bold: true },
-    )
+    :flowing => fitted_text(Style {}, width => {
+      "{bank} is behind by {quoted(overhang, width)}. Type a whole word that fits, or → to fill it in."
+    })
+    :refused(reason) => fitted_text(Style { color: :red }, width => explanation(app, reason, width))
+    :dead_end => fitted_text(Style { color: :red, bold: true }, width => {
+      "Dead end: no listed word carries on from {quoted(overhang, width)}. Backspace takes a word back."
+    })
     :finished(finish) => ui.text(finish_message(app, finish), style: Style {
       color: :cyan,
       bold: finish is not :missed,
     })
   }
 }
+
+// `wording` makes a message whose quotes are cut to a width. This shows the widest that fits in the
+// rows that are left. If the screen is too small for even the narrowest, nothing is cut.
+fn fitted_text(style: Style, wording: fn(Int) -> Text) {
+  ui.with_size((columns, rows) => {
+    var width = Int.max_value()
+    if not fits(wording(width), columns, rows) and fits(wording(min_quote_width), columns, rows) {
+      width = (columns * rows).partition_point(tried => fits(wording(tried), columns, rows)) - 1
+    }
+
+    ui.text(wording(width), style: style)
+  })
+}
+
+fn fits(text: Str, columns: Size, rows: Size) -> Bool {
+  tui.wrap([tui.Run { text }], columns).size <= rows
+}
+
+fn quoted(letters: Str, width: Int) -> Text { "\"{unicode.truncate(letters, width)}\"" }
 
 fn finish_message(app: App, finish: Finish) -> Text {
   together = "The banks end together: {app.river.length().with_commas()} letters"
@@ -293,13 +312,14 @@ fn score(over_par: Int) -> Text {
   if over_par == 0 { "par" } else { "{over_par.with_commas()} over par" }
 }
 
-fn explanation(app: App, reason: Refusal) -> Text {
+fn explanation(app: App, reason: Refusal, quote_width: Int) -> Text {
+  word = quoted(app.draft, quote_width)
+  overhang = quoted(app.river.overhang, quote_width)
   match reason {
     :finished => "This river is finished."
-    :other_letters =>
-      "\"{app.draft}\" doesn't match the letters that stick out, \"{app.river.overhang}\"."
-    :same_reading => "Both banks would read \"{app.draft}\". Try a longer or a shorter word."
-    :unlisted => "\"{app.draft}\" isn't in the word list. Press + to add it, or Esc to clear it."
+    :other_letters => "{word} doesn't match the letters that stick out, {overhang}."
+    :same_reading => "Both banks would read {word}. Try a longer or a shorter word."
+    :unlisted => "{word} isn't in the word list. Press + to add it, or Esc to clear it."
   }
 }
 
@@ -336,7 +356,7 @@ fn removal_message(word: Str, removal: Removal) {
 
 fn row_about(word: Str, news: Str, columns: Size) {
   room = columns - "\"\" {news}".size
-  ui.label("\"{unicode.truncate(word, max(room, 1))}\" {news}")
+  ui.label("{quoted(word, max(room, 1))} {news}")
 }
 
 table why_kept(reason: WhyKept) -> Str {
@@ -357,9 +377,10 @@ table why_undealt(reason: Undealt) -> Str {
 fn failed_change(word: Str, verb: Str, failure: io.Error, columns: Size) {
   advice = own_words.advice(failure)
   whole = "\"{word}\" couldn't be {verb}: {failure}{advice}"
-  fits = tui.wrap([tui.Run { text: whole }], columns).size <= message_height
   room = columns - "\"\" couldn't be {verb}: \"\":".size
-  if fits or room < 2 { return ui.text(whole) }  // Shortening needs a column for each ellipsis.
+
+  // Shortening needs a column for each ellipsis.
+  if fits(whole, columns, message_height) or room < 2 { return ui.text(whole) }
 
   short_word = unicode.truncate(word, room - 1)
   path = "{system.unquoted_line(failure.path)}"
