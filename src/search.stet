@@ -305,8 +305,11 @@ fn Chart.step_back(self, furthest: [Int], distance: Int, edit distances: List<In
     }
 
     for source in @sources[index] {
+      // Only the positions in `next` have been given a distance, and none is too short.
       invariant are_marked(next, distance + 1, old distances, distances)
         and are_reached(distances, @sources)
+
+      // The moves into the earlier positions stay measured.
       invariant every at in 0..done {
         every other in @sources[furthest[at]] { is_within(distances, other, distance + 1) }
       }

@@ -145,7 +145,6 @@ proof fn repair_splits_at_ascii(first: [u8], byte: u8, rest: [u8]) {
   utf8_lossy_step(whole)
   if first.size > 0 {
     size = utf8_first_size(first)
-    prove utf8_first_size(whole) == size
     repair_splits_at_ascii(first[size..], byte, rest)
   }
 }
@@ -155,7 +154,6 @@ proof fn repair_keeps_entry(entry: [u8]) {
   claim is_entry(entry.utf8_lossy()) and among([entry.utf8_lossy().bytes]) == among([entry])
 
   repair_keeps_ascii(entry)
-  if is_ascii(entry) { utf8_ascii(entry) }
 }
 
 spec fn is_ascii(text: [u8]) -> Bool {
@@ -190,6 +188,7 @@ proof fn first_entry_is_read(entry: [u8], ending: u8, rest: [u8], is_comment: Bo
     first_line_grows([], rest)
     prove on_line(['#'] + line) == []
     if is_comment {
+      // The whole line is a comment, so it has no words.
       prove on_line(start + [ending] + line) == []
     } else {
       entry_begins_line(entry, ending, line)
