@@ -1,5 +1,8 @@
 # Notes
 
+## Open questions
+- Should `-` also fail if only the file is missing? An unplugged drive can leave its mount point as an empty folder. A word file that was directly in it then looks deleted, so `-` says "removed", and the word comes back with the drive. For now that stays, since a deleted file mustn't stop a removal.
+
 ## Rules that must always hold
 1. Both banks spell the same letters, as far as the shorter one reaches.
 2. The banks share a word break only at the start and at the finish.
@@ -33,7 +36,7 @@
 - `+` only adds a word that fits. If the word can't be saved, the player is told, and it isn't added. At 80 columns or more the reason always shows. To make room, the path loses its start, and then a very long word its end.
 - What `-` says takes only the first row of the message, so it doesn't hide a dead end that the removal has made. A very long word loses its end. If my file can't be changed, that's shown as a failed save is.
 - Even a key that has no job withdraws `-`'s question, but waiting or resizing doesn't. A message that the question replaced doesn't come back.
-- `-` never makes a word file. A read-only file or folder only stops it if the word is there. If the disk fails at the last step, I'm told of the failure and the word still counts, though the file may have lost it.
+- `-` never makes a word file or a folder, so it fails if even the usual folder is missing. A read-only file or folder only stops it if the word is there. If the disk fails at the last step, I'm told of the failure and the word still counts, though the file may have lost it.
 - A missing word file counts as empty. One that can't be read stops the game from starting. If it's a symbolic link, words are read and saved where the link leads.
 - A word file that's refused stops the game from starting: it exits with 1, names the file and says to save it as UTF-8. If the file becomes so during play, `+` and `-` fail with that reason. Other bytes that aren't UTF-8 only cost the entry that they're in.
 - From 80 by 20 up, the screen shows the picture, the message, at least the latest line of each reading, the hints and the key help together. Below 23 rows, or 24 in a crossing, it leaves out the blank rows between them. A goal that's too long for its row loses its end, so that the count and par still show.

@@ -42,7 +42,7 @@ A crossing has a first word and a goal. The first is already played for North, a
 
 Ctrl-P deals one at random, with two built-in words of four to eight letters and a par of 3 to 6. If you're partway through a river, press Ctrl-N first. Ctrl-N also leaves a crossing for an ordinary river, and Backspace brings it back.
 
-Quitting in a crossing prints the options that start it, so that you can share it. Any listed words will do, if there's a solution. Otherwise the game says what's wrong, and exits with 2.
+Quitting in a crossing prints the options that start it, so that you can share it. A friend may need your own words to play it, or to get the same par. Any listed words will do, if there's a solution. Otherwise the game says what's wrong, and exits with 2.
 
     tmp/main --from heart --to tone
 
@@ -58,7 +58,7 @@ To remove one of your words, type it and press `-` twice. The first press only a
 
 Built-in words can't be removed. Nor can one that's in a crossing's river, even as its first word, or one that a crossing can't be solved without. That goes for a solved crossing too, and for one that Backspace could bring back.
 
-You can edit the file, or paste a whole dictionary into it. Save it as UTF-8. A file that looks like UTF-16, because it begins with the bytes FF FE or FE FF or has a zero byte, is refused and left as it is. Words are separated by spaces or line breaks, and `#` begins a comment. A line ends at LF, CR LF or a lone CR, in any mix. An entry with anything but the letters a to z is skipped, and the game says so. With 400,000 words, hints take two to four seconds for each move or paste. So does working out par, at the start or after `+` or `-`, and a deal may take a few times as long.
+You can edit the file, or paste a whole dictionary into it. Single letters count as words, so they're best left out. Save it as UTF-8. A file that looks like UTF-16, because it begins with the bytes FF FE or FE FF or has a zero byte, is refused and left as it is. Words are separated by spaces or line breaks, and `#` begins a comment. A line ends at LF, CR LF or a lone CR, in any mix. An entry with anything but the letters a to z is skipped, and the game says so. With 400,000 words, hints take two to four seconds for each move or paste. So does working out par, at the start, after `+` or at each press of `-`, and a deal may take a few times as long.
 
 ## What's proved
 
@@ -94,7 +94,7 @@ These hold for any word list and any moves.
 - The game finds a crossing solved exactly when the river is finished and the goal is a bank's last word.
 - A dealt crossing has two different built-in words of four to eight letters and a par of 3 to 6, and isn't the one that you're in. Dealing clears what's typed, but never replaces an unfinished river in which you've played a word.
 
-The proofs stop at the keyboard, the screen and the disk, and two things there can cost you a word. Two hyphens in a row can remove a word, even in a paste, if your terminal doesn't mark it as one. And if the disk fails at the last step of a removal, you're told that it failed, but your file may have lost the word.
+The proofs stop at the keyboard, the screen and the disk, and two things there can cost you a word. Two hyphens in a row can remove a word, even in a paste, if your terminal doesn't mark it as one. And if the disk fails at the last step of a removal, you're told that it failed, but your file may have lost the word. A word can also come back: if an unplugged drive leaves an empty folder just where your file was, the game takes the file for deleted, and says that the word was removed.
 
 These are only tested:
 - **Which key does what, and the messages.** Generated keys are played against a model of the whole game, which checks the river, what's typed, the best, a crossing's count and score, the file and the screen after each step. That includes the offer to bring a river back, and a dead end's message, which a failed save or removal hides.
