@@ -1,4 +1,5 @@
 import ./built_in
+import ./helpers { list_of }
 import ./model { Banks, small_word }
 
 fn par_of(from: Str, to: Str) -> Int { Crossing.named(from, to, built_in.list()).par }
@@ -16,7 +17,7 @@ test "a crossing needs listed words and a solution" {
 }
 
 test "the first word can't be its own solution" {
-  expect Crossing.between("zebra", "zebra", Set.of(words.parse("zebra").words)) is none
+  expect Crossing.between("zebra", "zebra", list_of("zebra")) is none
 }
 
 test "par matches a model that tries every word, for each pair in a list" (codes: [u8; 6]) {

@@ -1,6 +1,5 @@
+import ./helpers { list_of }
 import ./model
-
-fn list_of(text: Str) -> WordList { Set.of(words.parse(text).words) }
 
 test "a deal is never the crossing that's shown" (seed: u64) {
   var rng = random.new(seed)

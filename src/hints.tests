@@ -1,11 +1,10 @@
 import ./built_in
+import ./helpers { list_of, river_of }
 import ./model { Banks, small_word }
 
 fn outlooks(list: Str, moves: Str, goal: Word? = none) -> List<(Text, Outlook)> {
-  listed = Set.of(words.parse(list).words)
-  var river = River.new()
-  for word in words.parse(moves).words { river.play(word, listed) }
-  find(river, listed, goal).map(hint => (hint.word, hint.outlook))
+  listed = list_of(list)
+  find(river_of(moves, listed), listed, goal).map(hint => (hint.word, hint.outlook))
 }
 
 test "each word that fits has its outlook" {
@@ -33,8 +32,7 @@ test "the goal can end either bank, but doesn't count once its bank has played a
 
 test "following the first hint finishes a river on the built-in list" {
   listed = built_in.list()
-  var river = River.new()
-  river.play(each("the", "river", "spaces", "island"), listed)
+  var river = river_of(each("the", "river", "spaces", "island"), listed)
   steps = find(river, listed)[0].words_to_finish else panic("it can't be finished")
   for _ in 0..=steps { river.play(find(river, listed)[0].word, listed) }
   expect river.is_finished()

@@ -1,12 +1,10 @@
+import ./helpers { list_of, river_of }
 import ./model { Model }
 import ./picture_model
-import ./words
 
-fn drawn(moves: Str, draft: Str = "") -> Frame {
-  played = words.parse(moves).words
-  var river = River.new(), frame = Frame.new((31, height))
-  for word in played { river.play(word, Set.of(played)) }
-  draw(edit frame, river, draft, 0)
+fn drawn(moves: Str, draft: Str = "", columns: Int = 31, drift: Int = 0) -> Frame {
+  var frame = Frame.new((columns, height))
+  draw(edit frame, river_of(moves, list_of(moves)), draft, drift)
   frame
 }
 
@@ -43,11 +41,7 @@ test "the cursor stays in view under a long overhang, and at the end of a long d
 }
 
 fn expect_in_line(moves: [Text], draft: Str, columns: Int, drift: Int) {
-  played = words.parse(moves.join(" ")).words
-  listed = Set.of(played)
-  var river = River.new(), frame = Frame.new((columns, height))
-  for word in played { river.play(word, listed) }
-  draw(edit frame, river, draft, drift)
+  frame = drawn(moves.join(" "), draft, columns, drift)
   banks = Model { listed: [], moves }.banks()
   picture_model.expect_shown(frame.text().split('\n').list(), frame.cursor, columns, banks, draft)
 }

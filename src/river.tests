@@ -1,12 +1,8 @@
-fn listed() -> WordList {
-  Set.of(words.parse("a able no not notable tab table zebra").words)
-}
+import ./helpers { list_of, river_of }
 
-fn after(moves: Str) -> River {
-  var river = River.new()
-  for word in words.parse(moves).words { river.play(word, listed()) }
-  river
-}
+fn listed() -> WordList { list_of("a able no not notable tab table zebra") }
+
+fn after(moves: Str) -> River { river_of(moves, listed()) }
 
 test "no table is not able, whichever bank reads which" {
   river = after("no not table able")
@@ -36,7 +32,7 @@ test "each refusal has its reason" {
 
 test "it's a dead end when no listed word fits" {
   expect after("notable no tab").is_dead_end(listed())
-  expect not after("notable no tab").is_dead_end(Set.of(words.parse("lemon").words))
+  expect not after("notable no tab").is_dead_end(list_of("lemon"))
   expect River.new().is_dead_end(Set())
 }
 
