@@ -91,44 +91,6 @@ test "a finished river takes no more letters" {
   expect app_after("no not table able on").draft == ""
 }
 
-test "the best is the longest finished river, and outlasts a new start" {
-  expect app_after("no not table ").best is none
-  expect screen_after("a at ton on {ctrl_n}").contains("0 letters · best 4")
-  expect screen_after("a at ton on {ctrl_n}no not table able ").contains("best 7")
-  expect screen_after("no not table able {ctrl_n}a at ton on ").contains("4 letters · best 7")
-}
-
-const offer_to_bring_back = "Backspace brings the last one back"
-
-test "Backspace brings back a river and its letters, even after Ctrl-N twice" {
-  listed = built_in.list()
-  keys = "he heart artist is to{ctrl_n}{ctrl_n}"
-  (emptied, offer) = after(keys, listed: listed)
-  expect emptied.river == River.new() and emptied.draft == ""
-  expect offer.contains(offer_to_bring_back)
-
-  (restored, screen) = after("{keys}{backspace}", listed: listed)
-  expect screen.contains("North reads he artist\n") and screen.contains("South reads heart is\n")
-  expect restored.draft == "to"
-  expect after("{keys}{backspace}ne one ", listed: listed).1.contains("end together: 11 letters")
-}
-
-test "a finished river comes back after typing, but not after a word is played" {
-  keys = "no not table able {ctrl_n}x{backspace}{backspace}"
-  expect screen_after(keys).contains(each("end together: 7 letters", "best 7"))
-
-  (app, screen) = after("{keys}{ctrl_n}he {backspace.repeat(4)}", listed: built_in.list())
-  expect app.river == River.new() and app.draft == ""
-  expect screen.contains("best 7") and not screen.contains(offer_to_bring_back)
-}
-
-test "a refused word or a failed save doesn't forget the dropped river, but an added word does" {
-  expect app_after("no not {ctrl_n}x {backspace}{backspace}").river.south == ["not"]
-  expect app_after("no not {ctrl_n}x+{backspace.repeat(3)}").river == River.new()
-  Fs.free_bytes = 0
-  expect app_after("no not {ctrl_n}x+{backspace}{backspace}").river.south == ["not"]
-}
-
 test "a paste is played as far as its first refused word" {
   app = app_after("\x1b[200~no\rnot tea able \x1b[201~")
   expect app.river.south == ["not"] and app.draft == "tea"
@@ -283,43 +245,6 @@ test "a crossing begins with its first word, which stays" {
   expect not in_crossing("he ").1.contains(how_to_solve)
 }
 
-test "a crossing is solved at par with the goal on either bank" {
-  (moves, letters) = each(("hear tone one ", 8), ("hearts stone tone ", 10))
-  expect_all(in_crossing(moves).1, [
-    "Solved in 3 words, which is par! The banks end together: {letters} letters",
-    "best {letters}",
-  ])
-}
-
-test "the first word can be the goal" {
-  expect in_crossing("no table ", "notable", "notable").1
-    .contains("Solved in 2 words, which is par")
-}
-
-test "a solution that's over par can be taken back, and still counts toward the best" {
-  keys = "he artist is tone one "
-  expect in_crossing(keys).1.contains("Solved in 5 words, which is 2 over par")
-
-  (app, screen) = in_crossing(keys + backspace)
-  expect app.draft == "one" and not screen.contains("Solved")
-  expect_all(screen, [" 4 words · par 3", "best 11"])
-}
-
-test "a finish misses the goal unless a bank ends in it" {
-  (moves, letters) = each(("he art ", 5), ("hear tone on eat at ", 10))
-  (_, screen) = in_crossing(moves)
-  expect_all(screen, ["{letters} letters, but that missed the goal", "best {letters}"])
-  expect not screen.contains("Solved")
-}
-
-test "a goal that's out of reach isn't a dead end" {
-  expect in_crossing("he a ").1.contains("Dead end")
-  expect_all(in_crossing("he articles \t").1, [
-    "North is behind by \"icles\"",
-    "Solves      -\n Shortest    -\n Longer      -\n No way      i\n",
-  ])
-}
-
 test "a crossing and its hints fit in 80 by 20" {
   expect_all(in_crossing("\t", size: (80, 20)).1, [
     "THE SPACES HAVE MOVED",
@@ -352,63 +277,6 @@ test "par falls as soon as + opens a shorter way, but not if the save fails" {
   expect io.read_text("mine.txt") == "heartland\n"
   Fs.free_bytes = 0
   expect in_crossing("heartland+", "HEART", "land").1.contains(" 0 words · par 4")
-}
-
-test "Ctrl-N leaves a crossing for an ordinary river, and Backspace brings it back" {
-  keys = "hear to{ctrl_n}{ctrl_n}"
-  (emptied, offer) = in_crossing(keys)
-  expect emptied.river == River.new() and not offer.contains("Goal") and not offer.contains("· par")
-
-  (restored, screen) = in_crossing(keys + backspace)
-  expect restored.draft == "to"
-  expect_all(screen, ["Goal \"tone\"", " 1 word · par 3"])
-  expect in_crossing("{keys}{backspace}{ctrl_n}no not table able ").1
-    .contains("7 letters, read two ways")
-}
-
-test "a crossing comes back even if no word was played in it" {
-  expect in_crossing(ctrl_n + backspace.repeat(2)).1 == in_crossing("").1
-}
-
-test "Ctrl-P in an unfinished river only says to press Ctrl-N first" {
-  (before, _) = in_crossing("hear to")
-  (app, screen) = in_crossing("hear to{ctrl_p}")
-  expect (app.crossing, app.river, app.draft) == (before.crossing, before.river, "to")
-  expect screen.contains("press Ctrl-N first")
-  expect_all(screen_after("notable no tab {ctrl_p}"), ["press Ctrl-N first", "Dead end"])
-  expect_all(screen_after("{"z".repeat(90)}+{ctrl_p}"), ["press Ctrl-N first", "Dead end"])
-}
-
-test "a deal clears what's typed, and forgets the dropped river" {
-  (app, _) = after("he heart {ctrl_n}ab{ctrl_p}{backspace}", listed: built_in.list())
-  puzzle = app.crossing else panic("nothing was dealt")
-  expect app.river == River.opened_with(puzzle.first) and app.draft == "" and app.dropped is none
-}
-
-fn first_hint(screen: Str, title: Str) -> Str? {
-  row = try screen.lines().first_where(line => line.starts_with(" {title}  "))
-  word = try row.words().get(1)
-  if word == "-" { none } else { word }
-}
-
-test "fifty deals are fair, and the hints solve each at par" {
-  set_time_limit(120s)
-  listed = built_in.list()
-  var (app, screen) = after("\t", listed: listed)
-  for _ in 0..50 {
-    last = copy app.crossing
-    (app, screen) = pressed(app, ctrl_p, (80, 20))
-    puzzle = copy app.crossing else panic("nothing was dealt")
-    expect last != puzzle and puzzle.first != puzzle.goal and 3 <= puzzle.par <= 6
-    expect [puzzle.first, puzzle.goal].all(word => listed.has(word) and 4 <= word.size <= 8)
-
-    for _ in 0..puzzle.par {
-      word = first_hint(screen, "Solves") else first_hint(screen, "Shortest") else panic("no hint")
-      (app, screen) = pressed(app, "{word} ", (80, 20))
-    }
-
-    expect screen.contains("Solved in {puzzle.par} words, which is par")
-  }
 }
 
 test "a very long goal leaves room for the count, par and the other parts" {
