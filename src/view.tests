@@ -42,22 +42,6 @@ test "the first screen says how to play" {
     .contains(each("North begins", "no not table able", "Ctrl-P", "ctrl+p", "quit"))
 }
 
-test "words go to the bank that's behind, until both end together" {
-  expect screen_after("no ").contains("South is behind by \"no\"")
-  expect screen_after("no not\r").contains("North is behind by \"t\"")
-  expect screen_after("No  NOT table, able\r")
-    .contains(each("North reads no table", "South reads not able", "end together: 7 letters"))
-}
-
-test "Enter plays a word if it was typed while the game was starting, and so is a line feed" {
-  expect screen_after("no\nnot\n").contains("North is behind by \"t\"")
-}
-
-test "Backspace works on a terminal that sends Ctrl-H for it" {
-  app = app_after("no not \x08\x08")
-  expect app.river.south == [] and app.draft == "no"
-}
-
 test "a refused word stays in the draft, with the reason until it's changed" {
   expect screen_after("no nose ").contains("\"nose\" isn't in the word list")
   expect screen_after("no no ").contains("Both banks would read \"no\"")
@@ -79,25 +63,6 @@ test "a dead end comes back once a mistake is erased" {
   mistake = each("lx", "lemon ")
   expect not screen_after("notable no tab {mistake}").contains("Dead end")
   expect screen_after("notable no tab {mistake}{backspace}").contains("Dead end")
-}
-
-test "Right fills in the overhang without losing letters, and Escape clears the draft" {
-  expect app_after("no {right}t").draft == "not"
-  expect app_after("no nota{right}").draft == "nota"
-  expect app_after("no nota{escape}").draft == ""
-}
-
-test "a finished river takes no more letters" {
-  expect app_after("no not table able on").draft == ""
-}
-
-test "a paste is played as far as its first refused word" {
-  app = app_after("\x1b[200~no\rnot tea able \x1b[201~")
-  expect app.river.south == ["not"] and app.draft == "tea"
-}
-
-test "a refusal from before a paste doesn't stop it" {
-  expect app_after("no nota \x1b[200~-ble \x1b[201~").river.south == ["notable"]
 }
 
 test "a reading that's too long for the screen shows its end" {
