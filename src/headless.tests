@@ -18,6 +18,15 @@ pub const ctrl_p = "\x10"
 // What a terminal sends for a paste.
 pub fn pasted(text: Str) -> Text { "\x1b[200~{text}\x1b[201~" }
 
+// Every key of one byte, some longer ones that the game uses or doesn't know, and some pastes.
+pub fn all_keys() -> List<Text> {
+  sequences = ["[C", "[D", "[A", "[Z", "[3~", "OP", "OM", "[1;5C", "[E", "[99~"]
+  List.filled_by(128, code => "{Char(u8(code))}")
+    + sequences.map(rest => "\x1b{rest}")
+    + ["", "-", "--", "- ", "s"].map(text => pasted(text))
+    + ["é", "–"]
+}
+
 pub const usual_size = (80, 24)
 pub const smallest_size = (80, 20)  // on which everything has to fit
 
@@ -58,6 +67,9 @@ pub fn Game.after(take self, keys: Str) -> Game {
 pub fn Game.shows(self, text: Str) -> Bool { @screen.contains(text) }
 
 pub fn Game.expect_all(self, wanted: [Str]) { expect wanted.filter(text => not @shows(text)) == [] }
+
+// The two rows of the message, where they are in an ordinary river on a screen of the usual size.
+pub fn Game.message(self) -> List<Str> { @screen.lines()[10..12].map(row => row.trim()) }
 
 // Presses the keys, and returns the frame that follows.
 pub fn render(

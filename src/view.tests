@@ -2,6 +2,7 @@
 import io
 import system { FakeDisk }
 import ./built_in
+import ./headless { all_keys }
 import ./words { WordList }
 
 with Fs, Disk, FileInfo, FileControl = FakeDisk.new()
@@ -40,29 +41,6 @@ fn screen_after(keys: Str) -> Text { after(keys).1 }
 test "the first screen says how to play" {
   expect screen_after("")
     .contains(each("North begins", "no not table able", "Ctrl-P", "ctrl+p", "quit"))
-}
-
-test "a refused word stays in the draft, with the reason until it's changed" {
-  expect screen_after("no nose ").contains("\"nose\" isn't in the word list")
-  expect screen_after("no no ").contains("Both banks would read \"no\"")
-  expect screen_after("no ta").contains("\"ta\" doesn't match")
-  expect screen_after("no nose {backspace}").contains("South is behind")
-}
-
-test "a dead end is declared, and Backspace leads out of it" {
-  expect screen_after("notable no tab ").contains("Dead end: no listed word carries on from \"le\"")
-  expect not screen_after("notable no tab {backspace}").contains("Dead end")
-  expect app_after("notable no tab {backspace}le ").river.is_finished()
-}
-
-test "a dead end stays on the screen while the letters that are typed match" {
-  expect screen_after("notable no tab {each("l", "le", "lemon", right)}").contains("Dead end")
-}
-
-test "a dead end comes back once a mistake is erased" {
-  mistake = each("lx", "lemon ")
-  expect not screen_after("notable no tab {mistake}").contains("Dead end")
-  expect screen_after("notable no tab {mistake}{backspace}").contains("Dead end")
 }
 
 test "a reading that's too long for the screen shows its end" {
@@ -319,15 +297,6 @@ test "Space plays a word that - has asked about, and a paste ignores -" {
   expect screen.contains("North reads zorb") and io.read_text("mine.txt") == "zorb\n"
 }
 
-test "what - says lasts until the draft is changed or tried" {
-  (word, news) = each(("zorb", "was removed"), ("heart", "is built in"), ("blick", "isn't listed"))
-  (app, _) = pressed(app_with_file("zorb\n"), "a{word}+a {word}--", (80, 24))
-  expect pressed(app, "\t{right},", (80, 24)).1.contains(news)
-  for key in ["s", backspace, escape, " ", "\r", ctrl_n] {
-    expect not pressed(app, key, (80, 24)).1.contains(news)
-  }
-}
-
 test "a dead end that a removal makes is told at once, however long the word" {
   word = "z".repeat(each(4, 200))
   expect_all(pressed(app_with_file("azz {word}"), "azz a {word}--", (80, 20)).1, [
@@ -392,29 +361,6 @@ test "trouble with the file shows at the second press, and another - asks afresh
   expect pressed(app, "zorb--", (80, 24)).1.contains("\"zorb\" couldn't be removed")
 }
 
-test "the question outlasts the ripples and a resize" {
-  var (app, _) = pressed(app_with_file("zorb\n"), "zorb-", (80, 24))
-  var session = ui.Session.new((80, 24))
-  for rows in 20..24 {
-    session.advance(1s)
-    session.resize((80, rows))
-    frame = session.render((edit provider) => with ui.View = edit provider {
-      show(edit app, :named("mine.txt"))
-    })
-
-    expect frame.text().contains("press - again")
-  }
-}
-
-// Every key of one byte, some longer ones that the game uses or doesn't know, and some pastes.
-fn all_keys() -> List<Text> {
-  sequences = ["[C", "[D", "[A", "[Z", "[3~", "OP", "OM", "[1;5C", "[E", "[99~"]
-  List.filled_by(128, code => "{Char(u8(code))}")
-    + sequences.map(rest => "\x1b{rest}")
-    + ["", "-", "--", "- ", "s"].map(text => "\x1b[200~{text}\x1b[201~")
-    + ["é", "–"]
-}
-
 test "whatever else is pressed, a word only leaves the file at two presses of - in a row" {
   other = each(all_keys())
   (typed, _) = after("zorb", listed: Set.of(words.parse("zor zorb zorbs").words))
@@ -458,49 +404,6 @@ test "a word stays while it's in a dropped crossing, solved or not, but can leav
     "\"heartland\" was removed",
     "South reads heartland",
   ])
-}
-
-fn screen_in_full_game(keys: Str) -> Text {
-  after(keys, listed: built_in.list(), file: "no/such/w.txt").1
-}
-
-test "a refusal or a failed save outlasts a Right that fills in nothing" {
-  (key, reason) = each((" ", "\"h\" isn't in the word list"), ("+", "no such file or folder"))
-  expect screen_in_full_game("heart hearth h{key}{right}").contains(reason)
-}
-
-test "Ctrl-P's advice outlasts an Escape that clears nothing, but not a letter or a new river" {
-  expect screen_in_full_game("heart {ctrl_p}{escape}").contains("press Ctrl-N first")
-  expect not screen_in_full_game("heart {ctrl_p}{escape}{each("h", ctrl_n)}")
-    .contains("Ctrl-N first")
-}
-
-test "a failed save doesn't outlast a refusal, which is newer" {
-  expect screen_in_full_game("heart hearth h+ ").contains("\"h\" isn't in the word list")
-}
-
-test "each message outlasts every key that changes nothing and has nothing to say" {
-  run_as_written()
-  (keys, message) = each(
-    ("", "entries were skipped"),
-    ("no not t ", "isn't in the word list"),
-    ("no no ", "Both banks would read"),
-    ("no not t+", "couldn't be saved"),
-    ("no not t-", "isn't listed"),
-    ("no no-", "is built in"),
-    ("zorb zorb--", "couldn't be removed"),
-    ("no {ctrl_p}", "press Ctrl-N first"),
-    (ctrl_p, "no other crossing"),
-  )
-  var start = App.new(Set.of(words.parse("no not table zorb").words))
-  start.warn(:skipped(1, 1))
-  (before, _) = pressed(start, keys, (80, 24), "no/such/w.txt")
-  for key in all_keys() {
-    could_answer = key is " " | "\r" | "\n" | "\x1bOM" | "+" | "-" | "\x1b[200~- \x1b[201~"
-    if key == ctrl_p or (could_answer and not before.draft.is_empty()) { continue }
-    (app, screen) = pressed(before, key, (80, 24))
-    expect screen.contains(message) == (app.river == before.river and app.draft == before.draft)
-  }
 }
 
 test "a long word doesn't hide why it's refused" {
