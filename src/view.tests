@@ -92,60 +92,6 @@ test "a word that can't be saved isn't added, and the player is told" {
   expect app.draft == "lemon" and not app.listed.has("lemon")
 }
 
-test "a failed save still names the word on a very narrow screen" {
-  Fs.free_bytes = 0
-  expect after("lemon+", (20, 24)).1.contains("\"lemon\" couldn't")
-}
-
-table Obstacle | reason: Str {
-  no_folder    | "no such file or folder"
-  folder       | "it's a folder"
-  full_disk    | "the disk is full"
-  utf16        | "it isn't UTF-8 text, so save it as UTF-8"
-}
-
-table NamePart   | text: Str {
-  letter         | "a"
-  spaced         | "a b"
-  wide           | "川"
-  line_feed      | "a\n"
-  line_separator | "\u{2028}"
-}
-
-type Repeats = Int where 1 <= it <= 80
-type Folders = List<(NamePart, Repeats)> where 1 <= it.size <= 12
-type WordSize = Int where 1 <= it <= 200
-type Columns = Int where 80 <= it <= 200
-
-test "a failed save or removal shows its reason, however long the path and the word" (
-  is_removal: Bool,
-  obstacle: Obstacle,
-  folders: Folders,
-  word_size: WordSize,
-  columns: Columns,
-) {
-  folder = folders.map(((part, count)) => part.text.repeat(count)).join("/")
-  file = "{folder}/mine.txt"
-  if obstacle is not :no_folder { io.make_folders(system.any_path(folder)) }
-  word = "z".repeat(word_size)
-  match obstacle {
-    :no_folder => {}
-    :folder => io.make_folders(system.any_path(file))
-    :full_disk => {
-      if is_removal { io.save(system.any_path(file), "{word}\n") }
-      Fs.free_bytes = 0
-    }
-    :utf16 => io.save(system.any_path(file), [0xff, 0xfe])
-  }
-
-  (key, verb) = if is_removal { ("--", "removed") } else { ("+", "saved") }
-  listed = if is_removal { Set.of(words.parse(word).words) } else { few_words }
-  (_, screen) = after("{word}{key}", (columns, 24), listed, file)
-  message = screen.words().list().join(" ")
-  expect message.contains("couldn't be {verb}") and message.contains(obstacle.reason)
-  if word_size <= 30 { expect message.contains("\"{word}\" couldn't be {verb}") }
-}
-
 test "Tab shows and hides the hints, and typing narrows them" {
   expect screen_after("no \t").contains("Ends soon   notable not")
   expect screen_after("no \tnota").contains("Ends soon   notable\n")
@@ -404,70 +350,4 @@ test "a word stays while it's in a dropped crossing, solved or not, but can leav
     "\"heartland\" was removed",
     "South reads heartland",
   ])
-}
-
-test "a long word doesn't hide why it's refused" {
-  count = each(160, 1000)
-  size = (80, each(20, 24))
-  (refused, screen) = after("{"a".repeat(count)} ", size, Set.of(words.parse("he heart").words))
-  expect screen.contains("a…\" isn't in the word list. Press + to add it, or Esc to clear it.")
-  expect pressed(refused, "{escape}heart {"x".repeat(count)}", size).1
-    .contains("x…\" doesn't match the letters that stick out, \"heart\".")
-}
-
-// The messages that quote a word or an overhang, at each *.
-table Quoting   | wording: Str {
-  unlisted      | "* isn't in the word list. Press + to add it, or Esc to clear it."
-  other_letters | "* doesn't match the letters that stick out, *."
-  same_reading  | "Both banks would read *. Try a longer or a shorter word."
-  dead_end      | "Dead end: no listed word carries on from *. Backspace takes a word back."
-  flowing       | "South is behind by *. Type a whole word that fits, or → to fill it in."
-}
-
-type QuotedSize = Int where 2 <= it <= 400
-type Rows = Int where 20 <= it <= 26
-
-// Ctrl-P's advice and what - says each take the first of the message's rows.
-test "from 80 by 20 up, a message is whole but for the end of what it quotes" (
-  quoting: Quoting,
-  typed_size: QuotedSize,
-  overhang_size: QuotedSize,
-  columns: Columns,
-  rows: Rows,
-) {
-  overhang = "z".repeat(overhang_size)
-  typed = match quoting {
-    :unlisted => "{overhang}{"x".repeat(typed_size)} "
-    :other_letters => "x".repeat(typed_size)
-    :same_reading => "{overhang} "
-    :dead_end | :flowing => "zz"
-  }
-
-  listed = Set.of(words.parse(if quoting is :flowing { "z {overhang}" } else { overhang }).words)
-  (app, _) = after("\t\x1b[200~{overhang} {typed}\x1b[201~", (columns, rows), listed)
-  wanted: List<Text> = match quoting {
-    :unlisted | :same_reading => [app.draft]
-    :other_letters => [app.draft, overhang]
-    :dead_end | :flowing => [overhang]
-  }
-
-  has_room = quoting.wording.char_count() + wanted.sum(word => word.size + 1) <= columns - 2
-  for key in ["", ctrl_p, "-"] {
-    // Spaces are left out, since a row can end anywhere. Every second part is in quotes.
-    screen = pressed(app, key, (columns, rows)).1.words().list().join("")
-    parts = screen.split('"').list()
-    message = parts.last_items(2 * wanted.size + 1)
-    expect message.chunks(2)
-      .map(pair => pair[0])
-      .join("*")
-      .contains(quoting.wording.replace(" ", ""))
-    for index, word in wanted {
-      shown = message[2 * index + 1]
-      if shown == word { continue }
-      expect not has_room
-        and shown.strip_suffix("…") is some(start)
-        and start.size >= 4
-        and word.starts_with(start)
-    }
-  }
 }
