@@ -1,5 +1,6 @@
 // Says what each cell of the picture has to show, from the banks' words alone. Places are counted
 // from the start of the river, two to a letter: the even ones are where a word break can go.
+import extra/tui { Frame }
 import ./model { Banks }
 
 const label_width = 7
@@ -115,4 +116,13 @@ pub fn expect_shown(rows: [Str], cursor: (Int, Int)?, columns: Int, banks: Banks
       }
     }
   }
+}
+
+// Checks the picture on a whole screen of the usual height, which has a margin of one column.
+pub fn expect_on_screen(frame: Frame, banks: Banks, draft: Str) {
+  top = 2
+  rows = frame.text().lines()
+  picture = rows[top..top + 7].map(row => row.trim_prefix(" "))
+  cursor = frame.cursor.map(((column, row)) => (column - 1, row - top))
+  expect_shown(picture, cursor, frame.columns - 2, banks, draft)
 }

@@ -5,11 +5,11 @@ import extra/term_ui as ui
 import extra/tui
 import ./app { App }
 import ./built_in
+import ./headless { backspace, ctrl_n, ctrl_p, escape, pasted, right, usual_size }
+import ./helpers { banks_of }
 import ./hints
 import ./model { Banks, Model, file_failed }
 import ./picture_model
-import ./river { River }
-import ./view
 import ./words { Word }
 
 with Fs, Disk, FileInfo, FileControl = FakeDisk.new()
@@ -40,12 +40,12 @@ table Enter       | code: Str {
 }
 
 table Backspace | code: Str {
-  delete        | "\x7f"
+  delete        | backspace
   ctrl_h        | "\x08"
 }
 
 table Right   | code: Str {
-  normal      | "\x1b[C"
+  normal      | right
   application | "\x1bOC"
 }
 
@@ -72,13 +72,14 @@ type Step =
 
 type Pasted = List<Key> where it.size <= 12
 
-type Game { app: App, model: Model, session: ui.Session = ui.Session.new((80, 24)) }
+// The real game and the model, which take each step together.
+type Pair { app: App, model: Model, session: ui.Session = ui.Session.new(usual_size) }
 
-fn Game.new(listed: [Word]) -> Game {
-  Game { app: App.new(Set.of(listed)), model: Model { listed: listed.map(word => "{word}") } }
+fn Pair.new(listed: [Word]) -> Pair {
+  Pair { app: App.new(Set.of(listed)), model: Model { listed: listed.map(word => "{word}") } }
 }
 
-fn Game.take_step(edit self, step: Step) {
+fn Pair.take_step(edit self, step: Step) {
   keys: Text = match step {
     :press(key) => {
       _ = @model.type_char(key.char)
@@ -90,7 +91,7 @@ fn Game.take_step(edit self, step: Step) {
       word = fitting[Int(choice) % fitting.size]
       @model.retype(word)
       _ = @model.type_char(' ')
-      "\x1b{word} "
+      "{escape}{word} "
     }
     :play_on(choice) => {
       for turn in 0..6 { @take_step(:play_fitting(choice >> turn)) }
@@ -111,7 +112,7 @@ fn Game.take_step(edit self, step: Step) {
     }
     :escape => {
       @model.clear()
-      "\x1b"
+      escape
     }
     :right(key) => {
       @model.fill_in()
@@ -137,7 +138,7 @@ fn Game.take_step(edit self, step: Step) {
       word = copy @model.listed[Int(choice) % @model.listed.size]
       @model.clear()
       @model.paste(word)
-      _ = @press("\x1b{word}")
+      _ = @press("{escape}{word}")
       return @take_step(:minus(can_save: true))
     }
     :remove_listed(choice, can_save) => {
@@ -152,18 +153,18 @@ fn Game.take_step(edit self, step: Step) {
     }
     :ctrl_n => {
       @model.start_again()
-      "\x0e"
+      ctrl_n
     }
     :ctrl_p => {
-      _ = @press("\x10")
+      _ = @press(ctrl_p)
       dealt = @app.crossing.map(puzzle => ("{puzzle.first}", "{puzzle.goal}"))
       @model.deal(dealt_words.map(word => "{word}"), dealt)
       ""
     }
-    :paste(pasted) => {
-      text = pasted.map(key => "{key.char}").join("")
+    :paste(chosen) => {
+      text = chosen.map(key => "{key.char}").join("")
       @model.paste(text)
-      "\x1b[200~{text}\x1b[201~"
+      pasted(text)
     }
   }
 
@@ -171,7 +172,7 @@ fn Game.take_step(edit self, step: Step) {
   @press_and_compare(keys)
 }
 
-fn Game.follow_hints(edit self) {
+fn Pair.follow_hints(edit self) {
   goal = copy @model.goal else return
   for _ in 0..(@model.banks().words_to_solve(goal, @model.listed) else 0) {
     nearest = @model.banks().hint_rows(goal, @model.listed).flat_map(((_, row)) => row)[0]
@@ -180,7 +181,7 @@ fn Game.follow_hints(edit self) {
   }
 }
 
-fn Game.press_and_compare(edit self, keys: Str) {
+fn Pair.press_and_compare(edit self, keys: Str) {
   // The screen grows with the letters that the message quotes, so that it begins on one row.
   @session.resize((80 + @model.draft.size + @model.banks().overhang().size, 24))
   frame = @press(keys)
@@ -188,16 +189,7 @@ fn Game.press_and_compare(edit self, keys: Str) {
   expect_on_screen(frame, @model)
 }
 
-fn Game.press(edit self, keys: Str) -> tui.Frame {
-  @session.send_keys(keys, uses_alt: false)
-  @session.render((edit provider) => with ui.View = edit provider {
-    view.show(edit @app, :named("mine.txt"))
-  })
-}
-
-fn banks_of(river: River) -> Banks {
-  Banks { north: river.north.map(word => "{word}"), south: river.south.map(word => "{word}") }
-}
+fn Pair.press(edit self, keys: Str) -> tui.Frame { headless.render(edit @session, edit @app, keys) }
 
 fn expect_same_state(app: App, model: Model) {
   expect banks_of(app.river) == model.banks()
@@ -214,7 +206,6 @@ fn expect_same_state(app: App, model: Model) {
 }
 
 const goal_row = 1
-const picture_row = 2
 const below_picture = 10
 
 fn expect_on_screen(frame: tui.Frame, model: Model) {
@@ -236,7 +227,7 @@ fn expect_on_screen(frame: tui.Frame, model: Model) {
   }
 
   expect rows[message_row].trim().first_bytes(model.message().size) == model.message()
-  expect_picture(frame, model)
+  picture_model.expect_on_screen(frame, banks, model.draft)
   expect_crossing(rows, model)
 
   // These lists needn't have a built-in word, so - can empty one. A dead end is told in that case.
@@ -265,14 +256,6 @@ fn expect_crossing(rows: [Str], model: Model) {
   }
 }
 
-// The view has a margin of one column on each side.
-fn expect_picture(frame: tui.Frame, model: Model) {
-  rows = frame.text().lines()
-  picture = rows[picture_row..picture_row + 7].map(row => row.trim_prefix(" "))
-  cursor = frame.cursor.map(((column, row)) => (column - 1, row - picture_row))
-  picture_model.expect_shown(picture, cursor, frame.columns - 2, model.banks(), model.draft)
-}
-
 fn some_short_words(is_listed: [Bool]) -> List<Word> {
   var listed = List<Word>()
   for index, word in short_words {
@@ -283,8 +266,8 @@ fn some_short_words(is_listed: [Bool]) -> List<Word> {
 }
 
 test "a sitting matches the model" (is_listed: [Bool; 14], steps: [Step; 30]) {
-  var game = Game.new(some_short_words(is_listed))
-  for step in steps { game.take_step(step) }
+  var pair = Pair.new(some_short_words(is_listed))
+  for step in steps { pair.take_step(step) }
 }
 
 test "a sitting that starts in a crossing matches the model" (
@@ -293,110 +276,13 @@ test "a sitting that starts in a crossing matches the model" (
   steps: [Step; 30],
 ) {
   listed = some_short_words(is_listed) + dealt_words
-  var game = Game.new(listed)
-  pairs = listed.flat_map(first => listed.map(goal => (first, goal)))
-  for offset in 0..pairs.size {
-    (first, goal) = pairs[(choice + offset) % pairs.size]
-    game.app.start_crossing(first, goal) catch :no_solution(_, _) { continue }
-    game.model.begin(first, goal)
-    for step in steps { game.take_step(step) }
+  var pair = Pair.new(listed)
+  ends = listed.flat_map(first => listed.map(goal => (first, goal)))
+  for offset in 0..ends.size {
+    (first, goal) = ends[(choice + offset) % ends.size]
+    pair.app.start_crossing(first, goal) catch :no_solution(_, _) { continue }
+    pair.model.begin(first, goal)
+    for step in steps { pair.take_step(step) }
     return
-  }
-}
-
-const reading_row = 13
-const title_width = 13  // with the margin
-
-fn help_row(rows: [Str]) -> Int {
-  rows.find_where(row => row.starts_with(" enter play")) else panic("there's no key help")
-}
-
-fn words_after_title(row: Str) -> List<Text> {
-  row.replace("…", ".").pad_end(title_width)[title_width..].words().map(word => "{word}")
-}
-
-// Each bank's reading is whole, or is marked as cut and has its last words.
-fn expect_readings(rows: [Str], banks: Banks) {
-  south_row = rows.find_where(row => row.starts_with(" South")) else panic("South has no reading")
-  for (title, bank, shown) in [
-    ("North", banks.north, rows[..south_row]),
-    ("South", banks.south, rows[south_row..]),
-  ] {
-    seen = shown.flat_map(words_after_title)
-    if shown[0].starts_with(" {title} reads") {
-      expect seen == bank
-    } else {
-      expect shown[0].starts_with(" {title}     … ")
-      expect 0 < seen.size < bank.size and seen == bank.last_items(seen.size)
-    }
-  }
-}
-
-type WordSize = Int where 1 <= it <= 14
-type Columns = Int where 45 <= it <= 100  // Each word fits on a row of its reading.
-
-test "the picture and the readings follow a long river, as it's played and taken back" (
-  sizes: [WordSize; 90],
-  columns: Columns,
-) {
-  moves = model.moves_of(sizes.map(size => Int(size)), finishes: true)
-  var game = Game.new(words.parse(moves.join(" ")).words)
-  game.session.resize((columns, 24))
-  for batch in moves.chunks(13) {
-    keys = batch.join(" ") + " "
-    game.model.paste(keys)
-    frame = game.press("\x1b[200~{keys}\x1b[201~")
-    expect_picture(frame, game.model)
-    rows = frame.text().lines()
-    expect_readings(rows[reading_row..help_row(rows)], game.model.banks())
-
-    game.model.erase()
-    expect_picture(game.press("\x7f"), game.model)
-    _ = game.model.type_char(' ')
-    expect game.press(" ").text() == frame.text()
-  }
-}
-
-type FullColumns = Int where 80 <= it <= 140
-type MoveCount = Int where 0 <= it <= 60
-
-fn Game.filled_rows(edit self, size: (Int, Int)) -> List<Text> {
-  @session.resize(size)
-  @press("").text().lines().filter(row => not row.is_blank()).map(row => "{row}")
-}
-
-// Only a reading may be shorter than it is on a screen with rows to spare.
-test "from 80 by 20 up, the screen has all of its parts" (
-  sizes: [WordSize; 60],
-  count: MoveCount,
-  columns: FullColumns,
-  shows_hints: Bool,
-  has_long_message: Bool,
-  presses_minus: Bool,
-  is_crossing: Bool,
-) {
-  moves = model.moves_of(sizes.map(size => Int(size)), finishes: true)
-  var game = Game.new(words.parse(moves.join(" ")).words)
-  if is_crossing { game.app.start_crossing(moves[0], moves[moves.size - 1]) }
-  mine = moves[game.app.river.north.size..][..count]
-  _ = game.press("\x1b[200~{mine.join(" ")} \x1b[201~")
-  if has_long_message { _ = game.press("\x1b[200~{"z".repeat(50)} \x1b[201~") }
-  if presses_minus { _ = game.press("-") }
-  if shows_hints { _ = game.press("\t") }
-
-  roomy = game.filled_rows((columns, 50))
-  start = roomy.find_where(row => row.starts_with(" North reads"))
-  hints_height = if shows_hints and not game.app.river.is_finished() { 4 } else { 0 }
-  below = hints_height + roomy.size - help_row(roomy.map(row => row[..]))
-  for height in 20..=26 {
-    rows = game.filled_rows((columns, height))
-    if start is some(above) {
-      expect rows.first_items(above) == roomy[..above]
-      expect rows.last_items(below) == roomy.last_items(below)
-      expect rows.size >= above + 2 + below
-      expect_readings(rows[above..rows.size - below].map(row => row[..]), banks_of(game.app.river))
-    } else {
-      expect rows == roomy
-    }
   }
 }
