@@ -20,6 +20,12 @@ test "Ctrl-Q puts the terminal back, and prints the best river" {
   expect Stdout.out.ends_with("Your longest river had 7 letters:\n  no table\n  not able\n")
 }
 
+test "of two best rivers that tie, the earlier is printed" {
+  run_as_written()
+  Stdin.after(1s, "no not table able \x0enot no table able \x11")
+  expect main() == 0 and Stdout.out.ends_with("7 letters:\n  no table\n  not able\n")
+}
+
 test "Ctrl-C isn't a success" {
   run_as_written()
   Stdin.after(1s, "\x03")
@@ -38,6 +44,12 @@ test "it says so if there's no terminal" {
   expect main() == 1 and Log.lines.any(line => line.contains("can't use the terminal"))
 }
 
+test "it says so if there's no folder for the usual word file" {
+  Env.arguments.clear()
+  expect main() == 2
+  expect Log.lines.any(line => ["HOME", "isn't set", "--words"].all(part => line.contains(part)))
+}
+
 fn add_options(options: Str) { Env.arguments.append(options.words().map(word => "{word}")) }
 
 test "quitting in a crossing prints its options, after the best river" {
@@ -50,6 +62,14 @@ test "quitting in a crossing prints its options, after the best river" {
     "Your longest river had 11 letters:\n  heart is tone\n  he artist one\n"
       + "To share this crossing: --from heart --to tone\n"
   )
+}
+
+test "Ctrl-C in an unsolved crossing only prints its options" {
+  run_as_written()
+  add_options("--from heart --to tone")
+  Stdin.after(1s, "he \x03")
+  expect main() == 130 and not Stdout.out.contains("Your longest river")
+  expect Stdout.out.ends_with("To share this crossing: --from heart --to tone\n")
 }
 
 test "a crossing that was left isn't printed" {
