@@ -12,6 +12,8 @@ fn main() {
 
   // One step may be held up on a busy machine, so this goes by their average.
   start = Clock.monotonic()
-  game.play_heart_to_land(steps)
+  var sitting = game.start(crossing: ("heart", "land"))
+  for (keys, expected) in steps { sitting.press(keys, expected) }
+  sitting.quit()
   if Clock.monotonic() - start > 500ms * steps.size { panic("it's too slow") }
 }

@@ -9,18 +9,20 @@ fn main() {
   io.make_folders("data/spaces-have-moved")
   io.save(file, own_words)
   long_paste = "\x1b[200~a an {"no on ".repeat(5000)}\x1b[201~"
-  game.play([
-    ("\t", "Flows on"),
-    ("\t{long_paste}", "10,001 letters"),
-    ("nice ice ", "end together: 10,005 letters"),
-    ("\x0eoxbow+", "North reads oxbow"),
-    ("\x0e\t", "Flows on"),
-    (long_paste, "10,001 letters"),
-    ("\x0e", "Backspace brings the last one back"),
-    ("\x7f", "10,001 letters"),
-  ])
+  var first = game.start()
+  first.press("\t", "Flows on")
+  first.press("\t{long_paste}", "10,001 letters")
+  first.press("nice ice ", "end together: 10,005 letters")
+  first.press("\x0eoxbow+", "North reads oxbow")
+  first.press("\x0e\t", "Flows on")
+  first.press(long_paste, "10,001 letters")
+  first.press("\x0e", "Backspace brings the last one back")
+  first.press("\x7f", "10,001 letters")
+  first.quit()
   if io.read_text(file) != own_words + "oxbow\n" { panic("the word file is wrong") }
 
-  game.play([("oxbow--", "was removed")])
+  var second = game.start()
+  second.press("oxbow--", "was removed")
+  second.quit()
   if io.read_text(file) != own_words + "\n" { panic("the word wasn't removed") }
 }

@@ -5,13 +5,13 @@ import ./game
 fn main() {
   io.make_folders("data/spaces-have-moved")
   io.save("data/spaces-have-moved/words.txt", game.made_up_words(400_000))
-  game.play_heart_to_land([
-    ("\t", "Shortest"),
-    ("\theartland+", "1 word · par 2"),
-    ("\x7f-", "press - again"),
-    ("-", "0 words · par 4"),
-    ("+", "1 word · par 2"),
-    ("land ", "Solved in 2 words"),
-    ("\x10", "To solve it"),
-  ])
+  var sitting = game.start(crossing: ("heart", "land"))
+  sitting.press("\t", "Shortest")
+  sitting.press("\theartland+", "1 word · par 2")
+  sitting.press("\x7f-", "press - again")
+  sitting.press("-", "0 words · par 4")
+  sitting.press("+", "1 word · par 2")
+  sitting.press("land ", "Solved in 2 words")
+  sitting.press("\x10", "To solve it")
+  sitting.quit()
 }

@@ -30,16 +30,15 @@ fn play_through_link(home: Home, depth: Int, has_file: Bool) {
 
   before = if has_file { "rill\n" } else { "" }
   if has_file { io.save(path_of(target), before) }
-  game.play(
-    [
-      ("rill ", if has_file { "North reads rill" } else { "isn't in the word list" }),
-      ("\x0eoxbow+", "North reads oxbow"),
-    ],
-    home,
-  )
+  var first = game.start(home)
+  first.press("rill ", if has_file { "North reads rill" } else { "isn't in the word list" })
+  first.press("\x0eoxbow+", "North reads oxbow")
+  first.quit()
   if io.read_text(path_of(target)) != before + "oxbow\n" { panic("the linked file is wrong") }
 
-  game.play([("oxbow--", "was removed")], home)
+  var second = game.start(home)
+  second.press("oxbow--", "was removed")
+  second.quit()
   if io.read_text(path_of(target)) != before + "\n" { panic("the linked file kept its word") }
 
   io.remove_tree("data")
@@ -56,21 +55,19 @@ fn unplug_during_play(home: Home) {
   )
   io.make_folders("drive")
   io.save("drive/w", "zorb rill\n")
-  steps: List<(Str, Str)> = [
-    ("zorb--", "no such file"),
-    (" ", "North reads zorb"),
-    ("zorb--", "\"zorb\" was removed"),
-    ("\x0erill--", "\"rill\" was removed"),
-  ]
-  game.play_with_changes(steps, home, step => {
-    if step == 0 { io.rename("drive", "away") }
-    if step == 2 { io.rename_new("away", "drive") }
-    if step == 3 {
-      if io.read_text("drive/w") != " rill\n" { panic("the linked file kept its word") }
-      io.remove("drive/w")
-    }
-  })
+  var sitting = game.start(home)
 
+  io.rename("drive", "away")
+  sitting.press("zorb--", "no such file")
+  sitting.press(" ", "North reads zorb")
+
+  io.rename_new("away", "drive")
+  sitting.press("zorb--", "\"zorb\" was removed")
+  if io.read_text("drive/w") != " rill\n" { panic("the linked file kept its word") }
+
+  io.remove("drive/w")
+  sitting.press("\x0erill--", "\"rill\" was removed")
+  sitting.quit()
   if io.exists("drive/w") { panic("a removal made the file") }
 
   io.remove_tree("data")

@@ -3,9 +3,9 @@ import io
 import ./game
 
 fn main() {
-  game.play([
-    ("no not table able\r", "end together: 7 letters"),
-    ("\x0eoxbow+", "North reads oxbow"),
-  ])
+  var sitting = game.start()
+  sitting.press("no not table able\r", "end together: 7 letters")
+  sitting.press("\x0eoxbow+", "North reads oxbow")
+  sitting.quit()
   if io.read_text("data/spaces-have-moved/words.txt") != "oxbow\n" { panic("it didn't save") }
 }
