@@ -2,7 +2,7 @@
 import ./river { River }
 import ./rules
 import ./search
-import ./spot
+import ./proofs/spot
 import ./words { Word, WordList }
 
 part proofs/par

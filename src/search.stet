@@ -1,7 +1,7 @@
 // Finds the listed words that fit, and where each of them leads.
 import ./river { River, overhang_after }
 import ./rules { north_after, south_after }
-import ./spot { Spot }
+import ./proofs/spot { Spot }
 import ./words { Word, WordList }
 
 part proofs/search

@@ -1,6 +1,6 @@
 // Why the search can forget all of a river but its end. It's only for proofs.
-import ./rules { north_after, south_after, spelled }
-import ./words { Word, WordList }
+import ../rules { north_after, south_after, spelled }
+import ../words { Word, WordList }
 
 // What a search's Position stands for.
 pub spec data Spot { overhang: List<u8>, is_first_word: Bool, has_goal: Bool }
