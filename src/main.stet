@@ -8,12 +8,13 @@ import ./app { App }
 import ./built_in
 import ./own_words { Place }
 import ./view
+import ./word_changes
 import ./words { Word }
 
 // Nothing else touches the word file, or adds or removes a word without saving that.
 claim never uses files except [own_words.load, own_words.save, own_words.remove]
-claim never uses App.add_and_play except [view.add_word]
-claim never uses App.remove except [view.remove_word]
+claim never uses App.add_and_play except [word_changes.add_word]
+claim never uses App.remove except [word_changes.remove_word]
 
 // A word game in which two banks divide the same letters at different places.
 data Options {

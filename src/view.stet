@@ -10,7 +10,7 @@ import ./hints { Hint, Outlook }
 import ./own_words
 import ./picture
 import ./river { Bank, Refusal, River }
-import ./words { Word }
+import ./word_changes
 
 const ripple_time = 500ms
 const message_height = 2
@@ -92,8 +92,8 @@ fn handle_keys(edit app: App, place: own_words.Place) {
   if ui.is_pressed(:enter, help: "play") { app.play_draft() }
   if ui.is_pressed(:backspace, help: "undo") { app.erase() }
   if ui.is_pressed(:tab, help: "hints") { app.toggle_hints() }
-  if ui.is_pressed(:char('+'), help: "add word") { add_word(edit app, place) }
-  if ui.is_pressed(:char('-'), help: "remove word") { remove_word(edit app, place) }
+  if ui.is_pressed(:char('+'), help: "add word") { word_changes.add_word(edit app, place) }
+  if ui.is_pressed(:char('-'), help: "remove word") { word_changes.remove_word(edit app, place) }
   if ui.is_pressed(:right) { app.fill_in() }
   if ui.is_pressed(:escape) { app.clear_draft() }
   if ui.is_pressed(:char('n'), mods: :ctrl, help: "new") { app.start_again() }
@@ -113,65 +113,6 @@ fn handle_keys(edit app: App, place: own_words.Place) {
 
     true
   })
-}
-
-fn add_word(edit app: App, place: own_words.Place) {
-  // A word never seems to have been added unless it was saved.
-  claim before App.add_and_play(_, added) { own_words.save(_, added) returned _ }
-
-  // Only a draft that fits and isn't listed is saved, and once it's saved it's always added.
-  claim before own_words.save(_, saved) { (old app).word_to_add() == some(saved) }
-  claim after own_words.save(_, saved) returned _ { App.add_and_play(_, saved) called }
-
-  word = app.word_to_add() else return
-  own_words.save(place, word) catch e {
-    app.warn(:unsaved(e))
-    return
-  }
-
-  app.add_and_play(word)
-}
-
-// The game may refuse and the file may fail, so the word leaves a copy of the game first.
-fn remove_word(edit app: App, place: own_words.Place) {
-  // Only the draft leaves the file, and only once the player has been asked.
-  claim before own_words.remove(_, gone) {
-    (old app).is_asking() and gone == (old app).draft and (old app).can_remove(gone)
-  }
-
-  // If the game can do without the word, one press asks and the next tries the file.
-  spec is_removable = Word.of((old app).draft) is some(typed) and (old app).can_remove(typed)
-  claim if is_removable and (old app).is_asking() { own_words.remove called }
-  claim if not app.draft.is_empty() {
-    app.is_asking() == (is_removable and not (old app).is_asking())
-  }
-
-  // The game loses the word, and says so, exactly when the file has lost it.
-  claim if not app.draft.is_empty() {
-    (app.warning is some(:removal(:removed))) == (own_words.remove returned _)
-  }
-
-  claim every own_words.remove(_, gone) returned _ { app.is_without(gone, old app) }
-  claim own_words.remove returned _ or app.differs_only_in_warning(old app)
-
-  word = Word.of(app.draft) else return
-  var without_word = copy app
-  without_word.remove(word) catch reason {
-    app.warn(:removal(:kept(reason)))
-    return
-  }
-
-  if not app.is_asking() {
-    app.warn(:removal(:asked))
-    return
-  }
-
-  own_words.remove(place, word) catch e {
-    app.warn(:removal(:unsaved(e)))
-    return
-  }
-
-  app = without_word
 }
 
 fn heading(app: App) {
