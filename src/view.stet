@@ -1,4 +1,4 @@
-// What the screen shows, and what each key does.
+// What the screen shows, and where.
 import io
 import system
 import unicode
@@ -7,10 +7,10 @@ import extra/tui { Style }
 import ./app { App, Finish, Removal, Undealt, WhyKept }
 import ./crossing { Crossing }
 import ./hints { Hint, Outlook }
+import ./keys
 import ./own_words
 import ./picture
 import ./river { Bank, Refusal, River }
-import ./word_changes
 
 const ripple_time = 500ms
 const message_height = 2
@@ -31,7 +31,7 @@ pub fn show(edit app: App, place: own_words.Place) {
   claim hints.find.calls.size <= 1
 
   ui.with_size((_, rows) => all_parts(app, gap_for(app, rows)))
-  handle_keys(edit app, place)
+  keys.handle(edit app, place)
   app.refresh_hints()
 }
 
@@ -79,40 +79,6 @@ fn gap_for(app: App, rows: Size) -> Size {
   ]
   how_to_solve_height = if app.crossing is none { 0 } else { 1 }
   if parts.sum() + how_to_solve_height + parts.size - 1 <= rows { 1 } else { 0 }
-}
-
-fn handle_keys(edit app: App, place: own_words.Place) {
-  // This has to come first. Unlike `intercept_keys`, it also sees the keys that have no name.
-  ui.on_event(event => {
-    is_from_player = event is :key(_, _) | :unknown(_) | :paste(_)
-    if is_from_player and event is not :key(:char('-'), :plain) { app.withdraw_question() }
-    false
-  })
-
-  if ui.is_pressed(:enter, help: "play") { app.play_draft() }
-  if ui.is_pressed(:backspace, help: "undo") { app.erase() }
-  if ui.is_pressed(:tab, help: "hints") { app.toggle_hints() }
-  if ui.is_pressed(:char('+'), help: "add word") { word_changes.add_word(edit app, place) }
-  if ui.is_pressed(:char('-'), help: "remove word") { word_changes.remove_word(edit app, place) }
-  if ui.is_pressed(:right) { app.fill_in() }
-  if ui.is_pressed(:escape) { app.clear_draft() }
-  if ui.is_pressed(:char('n'), mods: :ctrl, help: "new") { app.start_again() }
-  if ui.is_pressed(:char('p'), mods: :ctrl, help: "puzzle") {
-    app.deal(Random.below(Int.max_value()))
-  }
-
-  if ui.is_pressed(:char('q'), mods: :ctrl, help: "quit") { ui.quit() }
-  ui.on_event(event => {
-    match event {
-      :key(:char(char), :plain) => app.type_char(char)
-      :paste(text) => app.paste(text)
-      :key(:char('j'), :ctrl) => app.play_draft()  // Enter, if it was typed before the game began
-      :key(:char('h'), :ctrl) => app.erase()       // Backspace, on some terminals
-      else => return false
-    }
-
-    true
-  })
 }
 
 fn heading(app: App) {
