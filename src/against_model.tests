@@ -157,7 +157,7 @@ fn Pair.take_step(edit self, step: Step) {
     }
     :ctrl_p => {
       _ = @press(ctrl_p)
-      dealt = @app.crossing.map(puzzle => ("{puzzle.first}", "{puzzle.goal}"))
+      dealt = @app.board.crossing.map(puzzle => ("{puzzle.first}", "{puzzle.goal}"))
       @model.deal(dealt_words.map(word => "{word}"), dealt)
       ""
     }
@@ -192,13 +192,13 @@ fn Pair.press_and_compare(edit self, keys: Str) {
 fn Pair.press(edit self, keys: Str) -> tui.Frame { headless.render(edit @session, edit @app, keys) }
 
 fn expect_same_state(app: App, model: Model) {
-  expect banks_of(app.river) == model.banks()
-  expect app.draft == model.draft
+  expect banks_of(app.board.river) == model.banks()
+  expect app.board.draft == model.draft
   expect app.best.map(banks_of) == model.best()
   expect app.listed.keys().map(word => "{word}") == model.listed
   expect (app.hints is not none) == model.shows_hints
   if app.hints is some(shown) {
-    expect shown.value == hints.find(app.river, app.listed, app.crossing?.goal)
+    expect shown.value == hints.find(app.board.river, app.listed, app.board.crossing?.goal)
   }
 
   file = io.read_text("mine.txt") catch io.Error { reason: :missing, .. } { "" }

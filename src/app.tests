@@ -18,12 +18,12 @@ const offer_to_bring_back = "Backspace brings the last one back"
 
 test "Backspace brings back a river and its letters, even after Ctrl-N twice" {
   emptied = Game.new(built_in.list()).after("he heart artist is to{ctrl_n}{ctrl_n}")
-  expect emptied.app.river == River.new() and emptied.app.draft == ""
+  expect emptied.app.board.river == River.new() and emptied.app.board.draft == ""
   expect emptied.shows(offer_to_bring_back)
 
   restored = emptied.after(backspace)
   restored.expect_all(["North reads he artist\n", "South reads heart is\n"])
-  expect restored.app.draft == "to"
+  expect restored.app.board.draft == "to"
   expect restored.after("ne one ").shows("end together: 11 letters")
 }
 
@@ -32,16 +32,16 @@ test "a finished river comes back after typing, but not after a word is played" 
   Game.new().after(keys).expect_all(["end together: 7 letters", "best 7"])
 
   game = Game.new(built_in.list()).after("{keys}{ctrl_n}he {backspace.repeat(4)}")
-  expect game.app.river == River.new() and game.app.draft == ""
+  expect game.app.board.river == River.new() and game.app.board.draft == ""
   expect game.shows("best 7") and not game.shows(offer_to_bring_back)
 }
 
 test "a refused word or a failed save doesn't forget the dropped river, but an added word does" {
   emptied = Game.new().after("no not {ctrl_n}")
-  expect emptied.after("x {backspace}{backspace}").app.river.south == ["not"]
-  expect emptied.after("x+{backspace.repeat(3)}").app.river == River.new()
+  expect emptied.after("x {backspace}{backspace}").app.board.river.south == ["not"]
+  expect emptied.after("x+{backspace.repeat(3)}").app.board.river == River.new()
   Fs.free_bytes = 0
-  expect emptied.after("x+{backspace}{backspace}").app.river.south == ["not"]
+  expect emptied.after("x+{backspace}{backspace}").app.board.river.south == ["not"]
 }
 
 // Crossings
@@ -66,7 +66,7 @@ test "a solution that's over par can be taken back, and still counts toward the 
   expect solved.shows("Solved in 5 words, which is 2 over par")
 
   undone = solved.after(backspace)
-  expect undone.app.draft == "one" and not undone.shows("Solved")
+  expect undone.app.board.draft == "one" and not undone.shows("Solved")
   undone.expect_all([" 4 words · par 3", "best 11"])
 }
 
@@ -87,11 +87,11 @@ test "a goal that's out of reach isn't a dead end" {
 
 test "Ctrl-N leaves a crossing for an ordinary river, and Backspace brings it back" {
   emptied = heart_to_tone().after("hear to{ctrl_n}{ctrl_n}")
-  expect emptied.app.river == River.new()
+  expect emptied.app.board.river == River.new()
   expect not emptied.shows("Goal") and not emptied.shows("· par")
 
   restored = emptied.after(backspace)
-  expect restored.app.draft == "to"
+  expect restored.app.board.draft == "to"
   restored.expect_all(["Goal \"tone\"", " 1 word · par 3"])
   expect restored.after("{ctrl_n}no not table able ").shows("7 letters, read two ways")
 }
@@ -106,8 +106,9 @@ test "a crossing comes back even if no word was played in it" {
 test "Ctrl-P in an unfinished river only says to press Ctrl-N first" {
   before = heart_to_tone().after("hear to")
   advised = before.after(ctrl_p)
-  expect advised.app.crossing == before.app.crossing and advised.app.river == before.app.river
-  expect advised.app.draft == "to" and advised.shows("press Ctrl-N first")
+  expect advised.app.board.crossing == before.app.board.crossing
+    and advised.app.board.river == before.app.board.river
+  expect advised.app.board.draft == "to" and advised.shows("press Ctrl-N first")
   for keys in ["notable no tab ", "{"z".repeat(90)}+"] {
     Game.new().after(keys + ctrl_p).expect_all(["press Ctrl-N first", "Dead end"])
   }
@@ -115,8 +116,8 @@ test "Ctrl-P in an unfinished river only says to press Ctrl-N first" {
 
 test "a deal clears what's typed, and forgets the dropped river" {
   app = Game.new(built_in.list()).after("he heart {ctrl_n}ab{ctrl_p}{backspace}").app
-  puzzle = app.crossing else panic("nothing was dealt")
-  expect app.river == River.opened_with(puzzle.first) and app.draft == ""
+  puzzle = app.board.crossing else panic("nothing was dealt")
+  expect app.board.river == River.opened_with(puzzle.first) and app.board.draft == ""
   expect app.dropped is none
 }
 
@@ -131,9 +132,9 @@ test "fifty deals are fair, and the hints solve each at par" {
   listed = built_in.list()
   var game = Game.new(listed).sized(smallest_size).after("\t")
   for _ in 0..50 {
-    last = copy game.app.crossing
+    last = copy game.app.board.crossing
     game = game.after(ctrl_p)
-    puzzle = copy game.app.crossing else panic("nothing was dealt")
+    puzzle = copy game.app.board.crossing else panic("nothing was dealt")
     expect last != puzzle and puzzle.first != puzzle.goal and 3 <= puzzle.par <= 6
     expect [puzzle.first, puzzle.goal].all(word => listed.has(word) and 4 <= word.size <= 8)
 

@@ -18,24 +18,24 @@ test "Enter plays a word if it was typed while the game was starting, and so is 
 
 test "Backspace works on a terminal that sends Ctrl-H for it" {
   app = Game.new().after("no not \x08\x08").app
-  expect app.river.south == [] and app.draft == "no"
+  expect app.board.river.south == [] and app.board.draft == "no"
 }
 
 test "Right fills in the overhang without losing letters, and Escape clears the draft" {
-  expect Game.new().after("no {right}t").app.draft == "not"
-  expect Game.new().after("no nota{right}").app.draft == "nota"
-  expect Game.new().after("no nota{escape}").app.draft == ""
+  expect Game.new().after("no {right}t").app.board.draft == "not"
+  expect Game.new().after("no nota{right}").app.board.draft == "nota"
+  expect Game.new().after("no nota{escape}").app.board.draft == ""
 }
 
 test "a finished river takes no more letters" {
-  expect Game.new().after("no not table able on").app.draft == ""
+  expect Game.new().after("no not table able on").app.board.draft == ""
 }
 
 test "a paste is played as far as its first refused word" {
   app = Game.new().after(pasted("no\rnot tea able ")).app
-  expect app.river.south == ["not"] and app.draft == "tea"
+  expect app.board.river.south == ["not"] and app.board.draft == "tea"
 }
 
 test "a refusal from before a paste doesn't stop it" {
-  expect Game.new().after("no nota {pasted("-ble ")}").app.river.south == ["notable"]
+  expect Game.new().after("no nota {pasted("-ble ")}").app.board.river.south == ["notable"]
 }

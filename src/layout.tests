@@ -85,7 +85,7 @@ test "from 80 by 20 up, the screen has all of its parts" (
   moves = model.moves_of(sizes.map(size => Int(size)), finishes: true)
   var app = App.new(list_of(moves.join(" "))), session = ui.Session.new(usual_size)
   if is_crossing { app.start_crossing(moves[0], moves[moves.size - 1]) }
-  mine = moves[app.river.north.size..][..count]
+  mine = moves[app.board.river.north.size..][..count]
   _ = render(edit session, edit app, pasted("{mine.join(" ")} "))
   if has_long_message {
     _ = render(edit session, edit app, pasted("{"z".repeat(50)} "))
@@ -96,7 +96,7 @@ test "from 80 by 20 up, the screen has all of its parts" (
 
   roomy = filled_rows(edit session, edit app, (columns, 50))
   start = roomy.find_where(row => row.starts_with(" North reads"))
-  hints_height = if shows_hints and not app.river.is_finished() { 4 } else { 0 }
+  hints_height = if shows_hints and not app.board.river.is_finished() { 4 } else { 0 }
   below = hints_height + roomy.size - help_row(roomy.map(row => row[..]))
   for height in 20..=26 {
     rows = filled_rows(edit session, edit app, (columns, height))
@@ -104,7 +104,7 @@ test "from 80 by 20 up, the screen has all of its parts" (
       expect rows.first_items(above) == roomy[..above]
       expect rows.last_items(below) == roomy.last_items(below)
       expect rows.size >= above + 2 + below
-      expect_readings(rows[above..rows.size - below].map(row => row[..]), banks_of(app.river))
+      expect_readings(rows[above..rows.size - below].map(row => row[..]), banks_of(app.board.river))
     } else {
       expect rows == roomy
     }

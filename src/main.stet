@@ -88,7 +88,7 @@ pub fn main() -> u8 {
     for bank in [best.north, best.south] { Console.print("  {bank.join(" ")}") }
   }
 
-  if app.crossing is some(puzzle) {
+  if app.board.crossing is some(puzzle) {
     Console.print("To share this crossing: --from {puzzle.first} --to {puzzle.goal}")
   }
 

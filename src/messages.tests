@@ -25,7 +25,7 @@ test "a refused word stays in the draft, with the reason until it's changed" {
 test "a refusal doesn't come back with a dropped river" {
   game = Game.new(built_in.list()).after("heart heartx {ctrl_n}{backspace}")
   game.expect_all(["North reads heart\n", "South is behind by \"heart\""])
-  expect game.app.draft == "heartx" and not game.shows("isn't in the word list")
+  expect game.app.board.draft == "heartx" and not game.shows("isn't in the word list")
 }
 
 fn at_dead_end() -> Game { Game.new().after("notable no tab ") }
@@ -33,7 +33,7 @@ fn at_dead_end() -> Game { Game.new().after("notable no tab ") }
 test "a dead end is declared, and Backspace leads out of it" {
   expect at_dead_end().shows("Dead end: no listed word carries on from \"le\"")
   expect not at_dead_end().after(backspace).shows("Dead end")
-  expect at_dead_end().after("{backspace}le ").app.river.is_finished()
+  expect at_dead_end().after("{backspace}le ").app.board.river.is_finished()
 }
 
 test "a dead end stays on the screen while the letters that are typed match" {
@@ -62,7 +62,7 @@ test "what - says lasts until the draft is changed or tried" {
 
   // These two moves leave just the word sticking out, so Right will have nothing to fill in.
   overhung = Game.with_own_words("zorb\n").after("a{word}+a ")
-  expect overhung.app.river.overhang == word
+  expect overhung.app.board.river.overhang == word
 
   told = overhung.after("{word}--")
   expect told.after("\t{right},").shows(news)
@@ -122,9 +122,10 @@ test "each message outlasts every key that changes nothing and has nothing to sa
   before = start.after(keys)
   for key in all_keys() {
     could_answer = key is " " | "\r" | "\n" | "\x1bOM" | "+" | "-" or key == pasted("- ")
-    if key == ctrl_p or (could_answer and not before.app.draft.is_empty()) { continue }
+    if key == ctrl_p or (could_answer and not before.app.board.draft.is_empty()) { continue }
     game = before.after(key)
     expect game.shows(message)
-      == (game.app.river == before.app.river and game.app.draft == before.app.draft)
+      == (game.app.board.river == before.app.board.river
+        and game.app.board.draft == before.app.board.draft)
   }
 }

@@ -4,7 +4,8 @@ import system
 import unicode
 import extra/term_ui as ui
 import extra/tui { Style }
-import ./app { App, Finish, Removal, Undealt, WhyKept }
+import ./app { App, Removal, Undealt, WhyKept }
+import ./board { Finish }
 import ./crossing { Crossing }
 import ./hints { Hint, Outlook }
 import ./keys
@@ -38,26 +39,26 @@ pub fn show(edit app: App, place: own_words.Place) {
 fn all_parts(app: App, gap: Size) {
   ui.column(height: :fill, gap: gap, padding: (1, 0), () => {
     // A crossing's goal takes the place of the gap under the heading.
-    ui.column(gap: if app.crossing is none { gap } else { 0 }, () => {
+    ui.column(gap: if app.board.crossing is none { gap } else { 0 }, () => {
       heading(app)
-      if app.crossing is some(puzzle) { goal_line(puzzle, app.word_count()) }
+      if app.board.crossing is some(puzzle) { goal_line(puzzle, app.board.word_count()) }
       river_picture(app)
     })
 
     ui.column(() => {
-      if app.crossing is not none and app.word_count() == 0 { ui.text(how_to_solve) }
+      if app.board.crossing is not none and app.board.word_count() == 0 { ui.text(how_to_solve) }
       ui.column(height: :fixed(message_height), () => message(app))
     })
 
-    if app.river.north.is_empty() and app.hints is none {
+    if app.board.river.north.is_empty() and app.hints is none {
       ui.column(height: :fill, () => ui.text(how_to_play))
     } else {
-      readings(app.river)
+      readings(app.board.river)
     }
 
     if app.hints is some(found) and not found.is_empty() {
-      outlooks = if app.crossing is none { hints.ordinary_rows } else { hints.crossing_rows }
-      hint_rows(found, outlooks, app.draft)
+      outlooks = if app.board.crossing is none { hints.ordinary_rows } else { hints.crossing_rows }
+      hint_rows(found, outlooks, app.board.draft)
     }
 
     ui.key_help()
@@ -77,7 +78,7 @@ fn gap_for(app: App, rows: Size) -> Size {
     hints.row_count,
     help_height,
   ]
-  how_to_solve_height = if app.crossing is none { 0 } else { 1 }
+  how_to_solve_height = if app.board.crossing is none { 0 } else { 1 }
   if parts.sum() + how_to_solve_height + parts.size - 1 <= rows { 1 } else { 0 }
 }
 
@@ -85,7 +86,7 @@ fn heading(app: App) {
   best = if app.best is some(longest) { " · best {longest.length().with_commas()}" } else { "" }
   ui.row(gap: 1, () => {
     ui.label("THE SPACES HAVE MOVED", style: Style { bold: true }, width: :fill)
-    ui.label("{app.river.length().with_noun("letter", "letters")}{best}")
+    ui.label("{app.board.river.length().with_noun("letter", "letters")}{best}")
   })
 }
 
@@ -101,7 +102,7 @@ fn river_picture(app: App) {
   _ = ui.every("ripples", ripple_time)
   drift = ui.elapsed().ms() / ripple_time.ms()
   ui.canvas(height: :fixed(picture.height), (edit frame) => {
-    picture.draw(edit frame, app.river, app.draft, drift)
+    picture.draw(edit frame, app.board.river, app.board.draft, drift)
   })
 }
 
@@ -167,8 +168,8 @@ fn as_many_as_fit(words: [Str], width: Int) -> Text {
 }
 
 fn status_line(app: App) {
-  bank = app.river.behind.title
-  overhang = app.river.overhang
+  bank = app.board.river.behind.title
+  overhang = app.board.river.overhang
   match app.status() {
     :opening if app.would_erase_bring_back() =>
       ui.text("{bank} begins a new river. Backspace brings the last one back.")
@@ -207,11 +208,11 @@ fn fits(text: Str, columns: Size, rows: Size) -> Bool {
 fn quoted(letters: Str, width: Int) -> Text { "\"{unicode.truncate(letters, width)}\"" }
 
 fn finish_message(app: App, finish: Finish) -> Text {
-  together = "The banks end together: {app.river.length().with_commas()} letters"
+  together = "The banks end together: {app.board.river.length().with_commas()} letters"
   match finish {
     :ordinary => "{together}, read two ways! Ctrl-N starts a new river."
     :missed => "{together}, but that missed the goal. Backspace takes a word back."
-    :solved(over_par) => "Solved in {app.word_count().with_commas()} words, which is {score(over_par)}! {together}. Ctrl-P deals another crossing."
+    :solved(over_par) => "Solved in {app.board.word_count().with_commas()} words, which is {score(over_par)}! {together}. Ctrl-P deals another crossing."
   }
 }
 
@@ -220,8 +221,8 @@ fn score(over_par: Int) -> Text {
 }
 
 fn explanation(app: App, reason: Refusal, quote_width: Int) -> Text {
-  word = quoted(app.draft, quote_width)
-  overhang = quoted(app.river.overhang, quote_width)
+  word = quoted(app.board.draft, quote_width)
+  overhang = quoted(app.board.river.overhang, quote_width)
   match reason {
     :finished => "This river is finished."
     :other_letters => "{word} doesn't match the letters that stick out, {overhang}."
@@ -240,9 +241,9 @@ fn message(app: App) {
         + "{first_line}. Type a word to begin."
     )
     :unsaved(failure) => ui.with_size(height: :fixed(message_height), (columns, _) => {
-      failed_change(app.draft, "saved", failure, columns)
+      failed_change(app.board.draft, "saved", failure, columns)
     })
-    :removal(removal) => removal_message(app.draft, removal)
+    :removal(removal) => removal_message(app.board.draft, removal)
   })
 
   // Asking for a deal or a removal mustn't hide a dead end or a solution.
@@ -267,12 +268,12 @@ fn row_about(word: Str, news: Str, columns: Size) {
 }
 
 table why_kept(reason: WhyKept) -> Str {
-  :built_in          => "is built in, so it stays."
-  :unlisted          => "isn't listed, so there's nothing to remove."
-  :in_crossing       => "stays: it's in this crossing's river."
-  :in_dropped        => "stays: it's in the crossing that you left."
-  :crossing_needs_it => "stays: this crossing has no solution without it."
-  :dropped_needs_it  => "stays: the crossing that you left still needs it."
+  :built_in                             => "is built in, so it stays."
+  :unlisted                             => "isn't listed, so there's nothing to remove."
+  :in_crossing(is_dropped: false)       => "stays: it's in this crossing's river."
+  :in_crossing(is_dropped: true)        => "stays: it's in the crossing that you left."
+  :crossing_needs_it(is_dropped: false) => "stays: this crossing has no solution without it."
+  :crossing_needs_it(is_dropped: true)  => "stays: the crossing that you left still needs it."
 }
 
 table why_undealt(reason: Undealt) -> Str {

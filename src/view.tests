@@ -42,7 +42,7 @@ test "whatever is pressed, the hints are for the river that's shown" (choices: [
   app = Game.new()
     .after("\t" + choices.map(choice => "{keys[Int(choice) % keys.size]}").join("")).app
   shown = app.hints else panic("the hints are hidden")
-  expect shown.value == hints.find(app.river, app.listed)
+  expect shown.value == hints.find(app.board.river, app.listed)
 }
 
 test "no word is under Shortest when one solves, and typing doesn't move a word to another row" {
@@ -63,7 +63,7 @@ test "a reading that's too long for the screen shows its end" {
 
 test "the game can be played on a screen of any size" {
   size = (each(0, 1, 8, 11, 40, 300), each(0, 1, 9, 100))
-  expect Game.new().sized(size).after("no not table able ").app.river.is_finished()
+  expect Game.new().sized(size).after("no not table able ").app.board.river.is_finished()
 }
 
 test "a screen of 20 or 21 rows has room for the hints and both readings" {

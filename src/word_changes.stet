@@ -24,25 +24,25 @@ pub fn add_word(edit app: App, place: own_words.Place) {
 pub fn remove_word(edit app: App, place: own_words.Place) {
   // Only the draft leaves the file, and only once the player has been asked.
   claim before own_words.remove(_, gone) {
-    (old app).is_asking() and gone == (old app).draft and (old app).can_remove(gone)
+    (old app).is_asking() and gone == (old app).board.draft and (old app).can_remove(gone)
   }
 
   // If the game can do without the word, one press asks and the next tries the file.
-  spec is_removable = Word.of((old app).draft) is some(typed) and (old app).can_remove(typed)
+  spec is_removable = Word.of((old app).board.draft) is some(typed) and (old app).can_remove(typed)
   claim if is_removable and (old app).is_asking() { own_words.remove called }
-  claim if not app.draft.is_empty() {
+  claim if not app.board.draft.is_empty() {
     app.is_asking() == (is_removable and not (old app).is_asking())
   }
 
   // The game loses the word, and says so, exactly when the file has lost it.
-  claim if not app.draft.is_empty() {
+  claim if not app.board.draft.is_empty() {
     (app.warning is some(:removal(:removed))) == (own_words.remove returned _)
   }
 
   claim every own_words.remove(_, gone) returned _ { app.is_without(gone, old app) }
   claim own_words.remove returned _ or app.differs_only_in_warning(old app)
 
-  word = Word.of(app.draft) else return
+  word = Word.of(app.board.draft) else return
   var without_word = copy app
   without_word.remove(word) catch reason {
     app.warn(:removal(:kept(reason)))

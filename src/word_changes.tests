@@ -11,12 +11,12 @@ with Fs, Disk, FileInfo, FileControl = FakeDisk.new()
 
 test "+ saves and plays a new word, which can get past a dead end" {
   app = Game.new().after("notable no tab lemon+").app
-  expect app.river.south == ["no", "tab", "lemon"] and app.listed.has("lemon")
+  expect app.board.river.south == ["no", "tab", "lemon"] and app.listed.has("lemon")
   expect io.read_text("mine.txt") == "lemon\n"
 }
 
 test "+ doesn't save nothing, a listed word, or one that doesn't fit" {
-  expect Game.new().after("no {each("", "not", "lemon")}+").app.river.south == []
+  expect Game.new().after("no {each("", "not", "lemon")}+").app.board.river.south == []
   expect not io.exists("mine.txt")
 }
 
@@ -24,7 +24,7 @@ test "a word that can't be saved isn't added, and the player is told" {
   Fs.free_bytes = 0
   game = Game.new().after("lemon+")
   expect game.shows("\"lemon\" couldn't be saved")
-  expect game.app.draft == "lemon" and not game.app.listed.has("lemon")
+  expect game.app.board.draft == "lemon" and not game.app.listed.has("lemon")
 }
 
 test "par falls as soon as + opens a shorter way, but not if the save fails" {
@@ -40,7 +40,7 @@ test "par falls as soon as + opens a shorter way, but not if the save fails" {
 
 test "a hyphen removes nothing, and - only removes a word at its second press" {
   typed = Game.with_own_words("re zorb\n").after("re-enter")
-  expect typed.app.draft == "reenter" and io.read_text("mine.txt") == "re zorb\n"
+  expect typed.app.board.draft == "reenter" and io.read_text("mine.txt") == "re zorb\n"
 
   question = "\"zorb\" is one of your words. To remove it, press - again."
   asked = typed.after("{escape}zorb-")
@@ -175,7 +175,7 @@ test "a word that's played in a crossing stays until it's taken back" {
   expect game.shows("Solved in 2 words, which is par")
 
   game = game.after("{backspace}{escape}{backspace}")
-  expect game.shows(" 0 words · par 2") and game.app.draft == "heartland"
+  expect game.shows(" 0 words · par 2") and game.app.board.draft == "heartland"
   game.after("--").expect_all(["\"heartland\" was removed", " 0 words · par 4"])
   expect io.read_text("mine.txt") == "\n"
 }

@@ -76,11 +76,11 @@ test "from 80 by 20 up, a message is whole but for the end of what it quotes" (
   game = Game.new(listed).sized((columns, rows)).after("\t" + pasted("{overhang} {typed}"))
 
   // Quotes may only be cut if the message is too long for one row, and then keep four letters.
-  whole = quoting.message(game.app.draft, overhang)
+  whole = quoting.message(game.app.board.draft, overhang)
   var allowed: List<Text> = [whole]
   if whole.char_count() > columns - 2 {
     for width in 5..2 * columns {
-      allowed.push(quoting.message(cut_to(width, game.app.draft), cut_to(width, overhang)))
+      allowed.push(quoting.message(cut_to(width, game.app.board.draft), cut_to(width, overhang)))
     }
   }
 
