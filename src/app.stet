@@ -1,31 +1,15 @@
 // One sitting at the game, and what the player can do in it. It knows nothing about the screen.
-import io
 import random
-import ./board { Board, Finish }
+import ./board { Board }
 import ./built_in
 import ./crossing { Crossing }
 import ./deal
 import ./hints { Hint }
-import ./river { Refusal, River }
+import ./messages { Messages, Notice, Status, WhyKept }
+import ./river { River }
 import ./rules
 import ./sitting { Sitting }
 import ./words { Word, WordList }
-
-pub type Warning =
-  | skipped(line_count: Int, first_line: Int)  // Some entries weren't words.
-  | unsaved(io.Error)  // The draft couldn't be saved.
-  | undealt(Undealt)  // The player asked for a crossing, and didn't get one.
-  | removal(Removal)  // What came of asking to remove the draft from the list.
-
-pub type Undealt = mid_river | none_left
-
-pub type Removal = asked | removed | kept(WhyKept) | unsaved(io.Error)
-
-pub type WhyKept =
-  | built_in
-  | unlisted
-  | in_crossing(is_dropped: Bool)
-  | crossing_needs_it(is_dropped: Bool)
 
 pub type App {
   // The interface copies an App for each event, so the list is shared.
@@ -33,10 +17,7 @@ pub type App {
   pub readonly board: Board = Board.new(),
   // What the player had before starting again, until a word is played in the new river.
   pub readonly dropped: Board? = none,
-  // Why the draft was refused, until it's changed.
-  pub readonly refusal: Refusal? = none,
-  // News of the player's own words, or a problem with a deal.
-  pub readonly warning: Warning? = none,
+  pub readonly messages: Messages = Messages.new(),
   // The longest river that has been finished.
   pub readonly best: River? = none,
   pub readonly shows_hints: Bool = false,
@@ -73,21 +54,23 @@ pub type App {
     @best == old @best or (@best == some(@board.river) and length_of(@best) > length_of(old @best))
   }
 
-  // A refusal is never left over from another draft, river or list, where it could hide a dead end.
-  claim if @refusal is not none {
+  // Refusals: none is left over from another draft, river or list, where it could hide a dead end.
+  claim if @messages.refusal is not none {
     not @board.draft.is_empty()
       and not rules.is_playable(@board.river.north, @board.river.south, @board.draft, @listed)
   }
-  // Those that are left out have messages of their own, or end the one that's a question.
+
+  // Messages: a change to the river or the draft ends them all, and until then they stay. Only
+  // these methods do anything else to them.
   claim every pub method except [
-    type_char,
-    paste,
-    play_draft,
-    warn,
-    remove,
-    withdraw_question,
-    start_crossing,
-    deal,
+    play_draft,         // It may refuse the draft.
+    type_char,          // A space plays the draft.
+    paste,              // So does a space in a paste.
+    tell,               // It gives a notice.
+    remove,             // It says that the word was removed.
+    deal,               // It may say why nothing was dealt.
+    withdraw_question,  // The question ends sooner than the other messages.
+    start_crossing,     // It keeps a notice that the player hasn't seen yet.
   ] { @keeps_messages_until_change(old self) }
 
 pub spec fn App.boards(self) -> List<Board> {
@@ -97,9 +80,9 @@ pub spec fn App.boards(self) -> List<Board> {
 // Messages last for just as long as the river and the draft stay as they are.
 pub spec fn App.keeps_messages_until_change(self, before: App) -> Bool {
   if @board.river == before.board.river and @board.draft == before.board.draft {
-    @warning == before.warning and @refusal == before.refusal
+    @messages == before.messages
   } else {
-    @warning is none and @refusal is none
+    @messages.notice is none and @messages.refusal is none
   }
 }
 
@@ -119,20 +102,21 @@ pub spec fn App.sitting(self) -> Sitting {
     north: @board.river.north,
     south: @board.river.south,
     draft: @board.draft.bytes,
-    is_refused: @refusal is not none,
+    is_refused: @messages.refusal is not none,
   }
 }
 
-pub fn App.warn(edit self, take warning: Warning) {
-  claim @warning == old warning and @differs_only_in_warning(old self)
+pub fn App.tell(edit self, take notice: Notice) {
+  claim @messages.notice == old notice and @differs_only_in_notice(old self)
 
-  @warning = warning
+  @messages.tell(notice)
 }
 
 // A letter joins the draft, and a space or a line break plays it. Anything else is ignored.
 pub fn App.type_char(edit self, char: Char) {
   claim @sitting() == sitting.after_typing((old self).sitting(), char, @listed)
-  claim (char.is_space() and @refusal is not none) or @keeps_messages_until_change(old self)
+  claim (char.is_space() and @messages.refusal is not none)
+    or @keeps_messages_until_change(old self)
 
   letter = char.lower_ascii()
   if char.is_space() { @play_draft() }
@@ -148,7 +132,7 @@ pub fn App.paste(edit self, text: Str) {
       == sitting.after_pasting((old self).sitting(), text.char_list(), @listed)
 
     @type_char(char)
-    if char.is_space() and @refusal is not none { return }
+    if char.is_space() and @messages.refusal is not none { return }
   }
 }
 
@@ -156,25 +140,23 @@ pub fn App.play_draft(edit self) {
   claim @sitting() == sitting.after_playing((old self).sitting(), @listed)
 
   // Nothing that's older hides a refusal. Advice about a deal leaves it a row.
-  claim if @refusal is none {
+  claim if @messages.refusal is none {
     @keeps_messages_until_change(old self)
   } else {
-    @warning is none | some(:undealt(_))
+    @messages.notice is none | some(:undealt(_))
   }
 
   word = Word.of(@board.draft) else return
   @board.play(word, @listed) catch reason {
-    @refusal = reason
-    if @warning is not some(:undealt(_)) { @warning = none }
+    @messages.refuse(reason)
     return
   }
 
-  (@refusal, @warning, @dropped) = (none, none, none)
+  @messages.end_at(:change)
+  (@dropped, @hints) = (none, none)
   if @board.river.is_finished() and @board.river.length() > (@best?.length() else 0) {
     @best = @board.river
   }
-
-  @hints = none
 }
 
 // The draft, if the only thing that stops it from being played is that it isn't listed.
@@ -200,7 +182,7 @@ pub fn App.add_and_play(edit self, word: Word) {
   claim @sitting() == sitting.with_word((old self).sitting(), word)
 
   @board.set_draft(word)
-  @refusal = none
+  @messages.end_at(:change)
   @dropped = none  // A dropped crossing's par is for the old list.
   _ = @listed.edit_value((edit listed) => listed.add(word))
   @board.renew_par(@listed) catch _ { panic("another word can't spoil a solution") }
@@ -211,6 +193,7 @@ pub fn App.add_and_play(edit self, word: Word) {
 pub fn App.remove(edit self, word: Word) {
   claim succeeds == (old self).can_remove(word)
   claim if fails { identical(self, old self) } else { @is_without(word, old self) }
+  claim if succeeds { @messages.notice is some(:removed) }
 
   if not @listed.has(word) { fail WhyKept.unlisted }
   if built_in.list().has(word) { fail WhyKept.built_in }
@@ -223,17 +206,17 @@ pub fn App.remove(edit self, word: Word) {
   listed = all_but(word, @listed)
   board.renew_par(listed) catch _ { fail WhyKept.crossing_needs_it(is_dropped) }
   (@listed, @hints) = (Frozen.of(listed), none)
-  @warning = :removal(:removed)
+  @messages.tell(:removed)
 }
 
 // The player has been asked whether to remove the draft, and has pressed nothing since.
-pub fn App.is_asking(self) -> Bool { @warning is some(:removal(:asked)) }
+pub fn App.is_asking(self) -> Bool { @messages.notice is some(:question) }
 
 pub fn App.withdraw_question(edit self) {
-  claim @differs_only_in_warning(old self)
-  claim @warning == if (old self).is_asking() { none } else { old @warning }
+  claim @differs_only_in_notice(old self)
+  claim @messages.notice == if (old self).is_asking() { none } else { old @messages.notice }
 
-  if @is_asking() { @warning = none }
+  @messages.end_at(:other_key)
 }
 
 fn all_but(word: Word, listed: WordList) -> WordList { listed.filter(entry => entry != word) }
@@ -260,8 +243,9 @@ pub spec fn App.is_without(self, word: Word, before: App) -> Bool {
     and @dropped?.crossing?.goal == before.dropped?.crossing?.goal
 }
 
-pub spec fn App.differs_only_in_warning(self, before: App) -> Bool {
-  identical(self, App { ..before, warning: @warning })
+pub spec fn App.differs_only_in_notice(self, before: App) -> Bool {
+  identical(self, App { ..before, messages: @messages })
+    and @messages.refusal == before.messages.refusal
 }
 
 // Erases a letter. If there's none, the last word comes off the river to be edited. If there's no
@@ -273,18 +257,19 @@ pub fn App.erase(edit self) {
     @sitting() == sitting.with_draft(before, before.draft[..before.draft.size - 1])
   } else if before.south.size > 0 or (before.north.size > 0 and old @board.crossing is none) {
     // Playing the draft would bring the river back.
-    @refusal is none
+    @messages.refusal is none
       and Word.of(@board.draft) is some(word)
       and sitting.with_word(@sitting(), word) == before
   } else if old @dropped is some(last) {
-    @board == last and @refusal is none
+    @board == last and @messages.refusal is none
   } else {
     @sitting() == before
   }
 
   if not @board.draft.is_empty() { return @set_draft(@board.draft[..@board.draft.size - 1]) }
   if @board.word_count() > 0 { @board.take_back() } else { @board = @dropped.take() else return }
-  (@refusal, @warning, @hints) = (none, none, none)
+  @messages.end_at(:change)
+  @hints = none
 }
 
 pub fn App.would_erase_bring_back(self) -> Bool { @board.draft.is_empty() and @dropped is not none }
@@ -316,10 +301,11 @@ pub fn App.start_again(edit self) {
 
   if @board.river.north.is_empty() { return @clear_draft() }
   @dropped = replace(edit @board, Board.new())
-  (@refusal, @warning, @hints) = (none, none, none)
+  @messages.end_at(:change)
+  @hints = none
 }
 
-// A warning about the word file stays, since the player hasn't seen it yet.
+// A notice about the word file stays, since the player hasn't seen it yet.
 pub fn App.start_crossing(edit self, from: Str, to: Str) {
   claim if succeeds {
     @is_at_start()
@@ -327,22 +313,26 @@ pub fn App.start_crossing(edit self, from: Str, to: Str) {
       and @board.crossing?.goal == to.lower_ascii()
   }
 
+  claim @messages.notice == old @messages.notice
+
+  unseen = @messages.notice
   @begin(Crossing.named(from, to, @listed))
+  if unseen is some(notice) { @messages.tell(notice) }
 }
 
 // Starts a random crossing, unless that would lose the player's words in an unfinished river.
 pub fn App.deal(edit self, seed: Int) {
   // It either starts another fair crossing, or only says why not.
-  claim if @warning is none {
+  claim if @messages.notice is none {
     @is_at_start()
       and @board.crossing != old @board.crossing
       and @board.crossing is some(puzzle)
       and deal.is_fair(puzzle)
   } else {
-    @differs_only_in_warning(old self)
+    @differs_only_in_notice(old self)
   }
 
-  claim (@warning is some(:undealt(:mid_river)))
+  claim (@messages.notice is some(:undealt(:mid_river)))
     == ((old self).board.word_count() > 0 and not (old @board.river).is_finished())
 
   // A slip onto Ctrl-P never loses a word of the player's from an unfinished river.
@@ -353,12 +343,11 @@ pub fn App.deal(edit self, seed: Int) {
 
   var rng = random.new(seed)
   if @board.word_count() > 0 and not @board.river.is_finished() {
-    @warning = :undealt(:mid_river)
+    @messages.tell(:undealt(:mid_river))
   } else if deal.another(@board.crossing, @listed, edit rng) is some(puzzle) {
     @begin(puzzle)
-    @warning = none
   } else {
-    @warning = :undealt(:none_left)
+    @messages.tell(:undealt(:none_left))
   }
 }
 
@@ -373,7 +362,8 @@ fn App.begin(edit self, take crossing: Crossing) {
   proved require @listed.has(crossing.first) and crossing.has_true_par(@listed)
 
   @board = Board.for_crossing(crossing)
-  (@refusal, @dropped, @hints) = (none, none, none)
+  @messages.end_at(:change)
+  (@dropped, @hints) = (none, none)
 }
 
 // This is only here for its claim, that a slip onto Ctrl-N loses nothing.
@@ -408,15 +398,12 @@ fn App.set_draft(edit self, take letters: Text) {
 
   if letters == @board.draft { return }
   @board.set_draft(letters)
-  (@refusal, @warning) = (none, none)
+  @messages.end_at(:change)
 }
-
-// What the player most needs to be told.
-pub type Status = refused(Refusal) | dead_end | finished(Finish) | opening | flowing
 
 pub fn App.status(self) -> Status {
   // A dead end is never made up, and only a mistake in the draft is reported ahead of one.
-  spec is_mistaken = @refusal is not none
+  spec is_mistaken = @messages.refusal is not none
     or not rules.could_match(@board.river.north, @board.river.south, @board.draft)
   claim (result is :dead_end)
     == (rules.is_dead_end(@board.river.north, @board.river.south, @listed) and not is_mistaken)
@@ -430,13 +417,6 @@ pub fn App.status(self) -> Status {
   // Nobody beats par.
   claim if result is :finished(:solved(over_par)) { over_par >= 0 }
 
-  if @refusal is some(reason) { return :refused(reason) }
-  if not @board.river.agrees_with(@board.draft) { return :refused(:other_letters) }
-  if @board.river.is_dead_end(@listed) { return :dead_end }
-  if @board.river.is_finished() {
-    proof board.nobody_beats_par(@board, @listed)
-    return :finished(@board.finish())
-  }
-
-  if @board.river.north.is_empty() { :opening } else { :flowing }
+  proof board.nobody_beats_par(@board, @listed)
+  @messages.status(@board, @listed)
 }

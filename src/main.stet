@@ -63,7 +63,7 @@ fn load_app(place: Place) -> App {
   listed.extend(own.words)
 
   var app = App.new(listed)
-  if own.skipped_lines.first() is some(first) { app.warn(:skipped(own.skipped_lines.size, first)) }
+  if own.skipped_lines.first() is some(first) { app.tell(:skipped(own.skipped_lines.size, first)) }
 
   app
 }

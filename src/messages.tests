@@ -118,7 +118,7 @@ test "each message outlasts every key that changes nothing and has nothing to sa
     (ctrl_p, "no other crossing"),
   )
   var start = Game.new(list_of("no not table zorb")).saving_to(missing_file)
-  start.app.warn(:skipped(1, 1))
+  start.app.tell(:skipped(1, 1))
   before = start.after(keys)
   for key in all_keys() {
     could_answer = key is " " | "\r" | "\n" | "\x1bOM" | "+" | "-" or key == pasted("- ")

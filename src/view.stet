@@ -4,11 +4,12 @@ import system
 import unicode
 import extra/term_ui as ui
 import extra/tui { Style }
-import ./app { App, Removal, Undealt, WhyKept }
+import ./app { App }
 import ./board { Finish }
 import ./crossing { Crossing }
 import ./hints { Hint, Outlook }
 import ./keys
+import ./messages { Notice, WhyKept, WhyUndealt }
 import ./own_words
 import ./picture
 import ./river { Bank, Refusal, River }
@@ -232,34 +233,32 @@ fn explanation(app: App, reason: Refusal, quote_width: Int) -> Text {
 }
 
 fn message(app: App) {
-  warning = app.warning else return status_line(app)
-  ui.column(style: Style { color: :magenta }, () => match warning {
-    :undealt(reason) => ui.label(why_undealt(reason))
+  notice = app.messages.notice else return status_line(app)
+  height = if notice.hides_status() { message_height } else { 1 }
+  ui.column(style: Style { color: :magenta }, () => {
+    ui.with_size(
+      height: :fixed(height),
+      (columns, _) => notice_rows(notice, app.board.draft, columns),
+    )
+  })
+
+  if not notice.hides_status() { ui.column(height: :fill, () => status_line(app)) }
+}
+
+fn notice_rows(notice: Notice, word: Str, columns: Size) {
+  match notice {
     :skipped(line_count, first_line) => ui.text(
       "Words can only have the letters a to z, so entries were skipped on "
         + "{line_count.with_noun("line", "lines")} of your word file, starting at line "
         + "{first_line}. Type a word to begin."
     )
-    :unsaved(failure) => ui.with_size(height: :fixed(message_height), (columns, _) => {
-      failed_change(app.board.draft, "saved", failure, columns)
-    })
-    :removal(removal) => removal_message(app.board.draft, removal)
-  })
-
-  // Asking for a deal or a removal mustn't hide a dead end or a solution.
-  if warning is :undealt(_) | :removal(:asked | :removed | :kept(_)) {
-    ui.column(height: :fill, () => status_line(app))
-  }
-}
-
-fn removal_message(word: Str, removal: Removal) {
-  height = if removal is :unsaved(_) { message_height } else { 1 }
-  ui.with_size(height: :fixed(height), (columns, _) => match removal {
-    :asked => row_about(word, "is one of your words. To remove it, press - again.", columns)
+    :file_failed(:save, failure) => failed_change(word, "saved", failure, columns)
+    :file_failed(:removal, failure) => failed_change(word, "removed", failure, columns)
+    :question => row_about(word, "is one of your words. To remove it, press - again.", columns)
     :removed => row_about(word, "was removed from your words.", columns)
     :kept(reason) => row_about(word, why_kept(reason), columns)
-    :unsaved(failure) => failed_change(word, "removed", failure, columns)
-  })
+    :undealt(reason) => ui.label(why_undealt(reason))
+  }
 }
 
 fn row_about(word: Str, news: Str, columns: Size) {
@@ -276,7 +275,7 @@ table why_kept(reason: WhyKept) -> Str {
   :crossing_needs_it(is_dropped: true)  => "stays: the crossing that you left still needs it."
 }
 
-table why_undealt(reason: Undealt) -> Str {
+table why_undealt(reason: WhyUndealt) -> Str {
   :mid_river => "This river isn't finished, so press Ctrl-N first."
   :none_left => "Your word list leaves no other crossing to deal."
 }

@@ -13,7 +13,7 @@ pub fn add_word(edit app: App, place: own_words.Place) {
 
   word = app.word_to_add() else return
   own_words.save(place, word) catch e {
-    app.warn(:unsaved(e))
+    app.tell(:file_failed(:save, e))
     return
   }
 
@@ -36,26 +36,26 @@ pub fn remove_word(edit app: App, place: own_words.Place) {
 
   // The game loses the word, and says so, exactly when the file has lost it.
   claim if not app.board.draft.is_empty() {
-    (app.warning is some(:removal(:removed))) == (own_words.remove returned _)
+    (app.messages.notice is some(:removed)) == (own_words.remove returned _)
   }
 
   claim every own_words.remove(_, gone) returned _ { app.is_without(gone, old app) }
-  claim own_words.remove returned _ or app.differs_only_in_warning(old app)
+  claim own_words.remove returned _ or app.differs_only_in_notice(old app)
 
   word = Word.of(app.board.draft) else return
   var without_word = copy app
   without_word.remove(word) catch reason {
-    app.warn(:removal(:kept(reason)))
+    app.tell(:kept(reason))
     return
   }
 
   if not app.is_asking() {
-    app.warn(:removal(:asked))
+    app.tell(:question)
     return
   }
 
   own_words.remove(place, word) catch e {
-    app.warn(:removal(:unsaved(e)))
+    app.tell(:file_failed(:removal, e))
     return
   }
 
