@@ -3,6 +3,7 @@ import system { FakeDisk }
 import ./built_in
 import ./headless { Game, backspace, ctrl_n, right, smallest_size }
 import ./helpers { list_of }
+import ./wording { how_to_solve }
 
 with Fs, Disk, FileInfo, FileControl = FakeDisk.new()
 
