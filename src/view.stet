@@ -2,6 +2,7 @@
 import extra/term_ui as ui
 import extra/tui { Style }
 import ./app { App }
+import ./board { Board }
 import ./crossing { Crossing }
 import ./hints { Hint, Outlook }
 import ./keys
@@ -14,63 +15,62 @@ import ./wording
 const ripple_time = 500ms
 const message_height = 2
 
+// The screen's parts, from top to bottom, and the rows that each needs.
+table Part | height: Size       | extra_in_crossing: Size {
+  river    | 2 + picture.height | 0  // The heading, and the goal or a blank row, come first.
+  message  | message_height     | 1  // A crossing says how to solve it.
+  readings | Bank.all.size      | 0
+  hints    | hints.row_count    | 0
+  key_help | 2                  | 0
+}
+
 // This runs again after every key or timer, so the state only changes if a handler has run.
 pub fn show(edit app: App, place: own_words.Place) {
   // A search for hints can take seconds, so one is the most that a pass may do, whatever it plays.
   claim hints.find.calls.size <= 1
 
-  ui.with_size((_, rows) => all_parts(app, gap_for(app, rows)))
+  ui.with_size((_, rows) => {
+    gap = gap_for(app.board, rows)
+    ui.column(height: :fill, gap: gap, padding: (1, 0), () => {
+      for part in Part.all { show_part(part, app, gap) }
+    })
+  })
+
   keys.handle(edit app, place)
   app.refresh_hints()
 }
 
-fn all_parts(app: App, gap: Size) {
-  ui.column(height: :fill, gap: gap, padding: (1, 0), () => {
-    // A crossing's goal takes the place of the gap under the heading.
-    ui.column(gap: if app.board.crossing is none { gap } else { 0 }, () => {
-      heading(app)
-      if app.board.crossing is some(puzzle) { goal_line(puzzle, app.board.word_count()) }
-      river_picture(app)
-    })
-
-    ui.column(() => {
-      if app.board.crossing is not none and app.board.word_count() == 0 {
-        ui.text(wording.how_to_solve)
-      }
-
-      ui.column(height: :fixed(message_height), () => message(app))
-    })
-
-    if app.board.river.north.is_empty() and app.hints is none {
-      ui.column(height: :fill, () => ui.text(wording.how_to_play))
-    } else {
-      readings(app.board.river)
-    }
-
-    if app.hints is some(found) and not found.is_empty() {
-      outlooks = if app.board.crossing is none { hints.ordinary_rows } else { hints.crossing_rows }
-      hint_rows(found, outlooks, app.board.draft)
-    }
-
-    ui.key_help()
-  })
+// The parts only have blank rows between them if they would all still fit. Rows count even while
+// they're hidden, so that the picture doesn't move as they come and go.
+fn gap_for(board: Board, rows: Size) -> Size {
+  var needed = Part.all.sum(part => part.height) + Part.all.size - 1
+  if board.crossing is not none { needed += Part.all.sum(part => part.extra_in_crossing) }
+  if needed <= rows { 1 } else { 0 }
 }
 
-// The screen's parts only have blank rows between them if they would all still fit. The hints count
-// even while they're hidden, so that the picture doesn't move as they come and go, and so does a
-// crossing's row on how to solve it.
-fn gap_for(app: App, rows: Size) -> Size {
-  (heading_height, readings_height, help_height) = (1, Bank.all.size, 2)
-  parts = [
-    heading_height,
-    picture.height,
-    message_height,
-    readings_height,
-    hints.row_count,
-    help_height,
-  ]
-  how_to_solve_height = if app.board.crossing is none { 0 } else { 1 }
-  if parts.sum() + how_to_solve_height + parts.size - 1 <= rows { 1 } else { 0 }
+fn show_part(part: Part, app: App, gap: Size) {
+  board = app.board
+  match part {
+    :river => ui.column(gap: if board.crossing is none { gap } else { 0 }, () => {
+      heading(app)
+      if board.crossing is some(puzzle) { goal_line(puzzle, board.word_count()) }
+      river_picture(board)
+    })
+    :message => ui.column(() => {
+      if board.crossing is not none and board.word_count() == 0 { ui.text(wording.how_to_solve) }
+      ui.column(height: :fixed(part.height), () => message(app))
+    })
+    :readings => if board.river.north.is_empty() and app.hints is none {
+      ui.column(height: :fill, () => ui.text(wording.how_to_play))
+    } else {
+      readings(board.river)
+    }
+    :hints => if app.hints is some(found) and not found.is_empty() {
+      outlooks = if board.crossing is none { hints.ordinary_rows } else { hints.crossing_rows }
+      hint_rows(found, outlooks, board.draft)
+    }
+    :key_help => ui.key_help()
+  }
 }
 
 fn heading(app: App) {
@@ -88,12 +88,12 @@ fn goal_line(puzzle: Crossing, word_count: Int) {
   })
 }
 
-fn river_picture(app: App) {
+fn river_picture(board: Board) {
   // The timer's only job is to make the view run again.
   _ = ui.every("ripples", ripple_time)
   drift = ui.elapsed().ms() / ripple_time.ms()
   ui.canvas(height: :fixed(picture.height), (edit frame) => {
-    picture.draw(edit frame, app.board.river, app.board.draft, drift)
+    picture.draw(edit frame, board.river, board.draft, drift)
   })
 }
 
