@@ -30,7 +30,7 @@ pub type App {
 
   // Crossings: each keeps up with the list, even while it's dropped. Its words only change when
   // the whole board is replaced, and only then does an ordinary river become one.
-  claim every board in @boards() { board.is_true_to(@listed) }
+  claim @every_board(board => board.is_true_to(@listed))
   claim every method except [start_again, start_crossing, deal, begin, erase] {
     @board.crossing?.first == (old @board.crossing)?.first
       and @board.crossing?.goal == (old @board.crossing)?.goal
@@ -47,9 +47,9 @@ pub type App {
 
   // The best river: it keeps up with each finish, and only gives way to a longer one.
   claim if @best is some(longest) { longest.is_finished() }
-  claim every board in @boards() {
+  claim @every_board(board => {
     if board.river.is_finished() { length_of(@best) >= length_of(board.river) }
-  }
+  })
   claim every method {
     @best == old @best or (@best == some(@board.river) and length_of(@best) > length_of(old @best))
   }
@@ -73,8 +73,9 @@ pub type App {
     start_crossing,     // It keeps a notice that the player hasn't seen yet.
   ] { @keeps_messages_until_change(old self) }
 
-pub spec fn App.boards(self) -> List<Board> {
-  if @dropped is some(last) { [@board, last] } else { [@board] }
+// The rule holds for the board in play, and for any that was dropped.
+pub spec fn App.every_board(self, rule: fn(Board) -> Bool) -> Bool {
+  rule(@board) and if @dropped is some(last) { rule(last) }
 }
 
 // Messages last for just as long as the river and the draft stay as they are.
@@ -219,16 +220,20 @@ pub fn App.withdraw_question(edit self) {
   @messages.end_at(:other_key)
 }
 
-fn all_but(word: Word, listed: WordList) -> WordList { listed.filter(entry => entry != word) }
+fn all_but(word: Word, listed: WordList) -> WordList {
+  claim every entry: Word { result.has(entry) == (entry != word and listed.has(entry)) }
+
+  listed.filter(entry => entry != word)
+}
 
 pub spec fn App.can_remove(self, word: Word) -> Bool {
-  @listed.has(word) and not built_in.list().has(word) and every board in @boards() {
+  @listed.has(word) and not built_in.list().has(word) and @every_board(board => {
     if board.crossing is some(puzzle) {
       not board.river.north.has(word)
         and not board.river.south.has(word)
         and not rules.is_fewest(none, [puzzle.first], [], puzzle.goal, all_but(word, @listed))
     }
-  }
+  })
 }
 
 // The list has lost just this word, and all that was typed, played or dropped is as it was.

@@ -69,9 +69,14 @@ pub fn Board.finish(self) -> Finish {
 
 pub proof fn nobody_beats_par(board: Board, listed: WordList) {
   require board.is_true_to(listed)
-  claim if board.finish() is :solved(over_par) { over_par >= 0 }
 
-  if board.crossing is some(puzzle) and puzzle.is_solved_by(board.river) {
-    crossing.can_be_replayed(0, board.river.north, board.river.south, puzzle.goal, listed)
+  spec river = board.river
+  claim if board.crossing is some(puzzle)
+      and rules.is_solved(river.north, river.south, puzzle.goal) {
+    river.north.size + river.south.size - 1 >= puzzle.par
+  }
+
+  if board.crossing is some(puzzle) and rules.is_solved(river.north, river.south, puzzle.goal) {
+    crossing.can_be_replayed(0, river.north, river.south, puzzle.goal, listed)
   }
 }
