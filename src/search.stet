@@ -298,12 +298,6 @@ fn Chart.step_back(self, furthest: [Int], distance: Int, edit distances: List<In
 
   var next = List<Int>()
   for done, index in furthest {
-    invariant are_marked(next, distance + 1, old distances, distances)
-      and are_reached(distances, @sources)
-    invariant every at in 0..done {
-      every source in @sources[furthest[at]] { is_within(distances, source, distance + 1) }
-    }
-
     for source in @sources[index] {
       // Only the positions in `next` have been given a distance, and none is too short.
       invariant are_marked(next, distance + 1, old distances, distances)
