@@ -38,7 +38,7 @@ Hints list the words that fit, and narrow as you type. A word either **finishes*
 
 ## Crossings
 
-A crossing gives you North's first word, which can't be taken back, and a goal. You solve it by finishing the river with the goal as the last word of either bank. **Par** is the fewest words that can do that, not counting the first. Words that you take back aren't counted, and a finish that misses the goal still counts toward your best.
+A crossing gives you North's first word, which can't be taken back, and a goal. You solve it by finishing the river with the goal as the last word of either bank. **Par** is the fewest words that can do that, not counting the first, and it changes at once if you add or remove a word that matters. Words that you take back aren't counted, and a finish that misses the goal still counts toward your best.
 
     tmp/main --from heart --to tone
 
@@ -80,7 +80,7 @@ These hold for any word list and any moves.
 - **You can undo a slip.** A refused word stays where you typed it, and editing it leaves the river alone. Taking back a word, or undoing Ctrl-N, gives you just the river that you had. A deal never replaces an unfinished river in which you've played a word.
 - **Your best river is your longest finished one,** or the earlier of two that tie.
 - **A paste is typed as far as its first refused word.** It ignores `+` and `-`, and doesn't wait for hints after each word.
-- **Editing and hints don't lose a message.** They only end one by changing the river or what's typed.
+- **Editing and hints don't lose a message.** Apart from `-`'s question, they only end one by changing the river or what's typed.
 - **Scrolling chooses a part of the river that includes where you're typing,** if there's room for one letter.
 - **Par is right.** With your list as it stands, a crossing can be solved in par words, and nobody can do it in fewer. It's solved exactly when the finished river has the goal as a bank's last word. Any two listed words that have a solution make a crossing, and a dealt one is within the sizes and pars above, and isn't the one that you're in.
 - **Your list is the built-in words and your file's, and only `+` and `-` change it.** They only do so once the file has been changed, or has been found not to have the word to remove. `-` asks first, and only refuses a listed word for the reasons above.
